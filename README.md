@@ -1,0 +1,3 @@
+# Journal Access Lookup
+
+A UDP server that tells a search page which library source covers each article.

@@ -1,0 +1,48 @@
+// Reads the operator's catalog. Anything doubtful refuses the whole file, since a guess could
+// promise access that a library doesn't have.
+import json { Json }
+import ./catalog { Catalog, JournalId }
+import ./names { Issn }
+
+type Title = Text where not it.is_blank(), "can't be blank"
+
+data CatalogEntry is Json { journals: List<JournalEntry> }
+
+data JournalEntry { titles: List<Title>, issns: List<Issn> = [] }
+  where not titles.is_empty(), "needs a title"
+
+// `place` is a path in the file, such as journals[2].
+pub data Mistake { place: Text, reason: LogLine }
+
+pub Mistake is Shown {
+  fn text(self) -> LogLine { "{@place}: {@reason}" }
+}
+
+pub fn parse(contents: [u8]) -> Catalog fails Mistake {
+  file = json.decode_strict<CatalogEntry>(contents) catch e {
+    fail Mistake { place: e.path, reason: e.reason }
+  }
+
+  var built = Catalog {}
+  for id, entry in file.journals { add_names(edit built, id, entry) }
+  for id, entry in file.journals { check_names(built, entry, "journals[{id}]") }
+  built
+}
+
+fn add_names(edit built: Catalog, id: JournalId, entry: JournalEntry) {
+  keys = entry.titles.map(title => names.journal_key(title)) + entry.issns.map(issn => issn.text())
+  for key in keys {
+    _ = built.journals_by_name.get_or_insert(key, []).push_unique(id)
+  }
+}
+
+// Journals may share a title, as long as an ISSN can tell them apart.
+fn check_names(built: Catalog, entry: JournalEntry, place: Str) {
+  if entry.issns.any(issn => built.journals_named(issn.text()).size > 1) {
+    fail Mistake { place, reason: "shares an ISSN with another journal" }
+  }
+
+  if entry.issns.is_empty() and entry.titles.any(title => built.journals_named(title).size > 1) {
+    fail Mistake { place, reason: "shares a title with another journal, so it needs an ISSN" }
+  }
+}

@@ -1,0 +1,46 @@
+// These tests run the real main on a simulated network and clock.
+import server/scenarios { checkpoint, run_command, send_sigterm, udp_connect_to, write_bytes }
+
+with scenarios
+
+const demo: [u8] = embed "../demo/catalog.json"
+
+fn with_server(scenario: fn()) {
+  scenarios.run(
+    main,
+    settings: ["--listen", "127.0.0.1:8090", "--catalog", "catalog.json"],
+    files: [("catalog.json", demo)],
+    () => {
+      udp_connect_to("page", scenarios.port)
+      scenario()
+    },
+  )
+}
+
+// Sends a datagram, and returns the reply, or "" if there's none within a second.
+fn send(client: Str, datagram: Str) -> Text {
+  write_bytes(client, datagram, 1s).bytes().utf8_lossy()
+}
+
+test "a request is answered, even after a datagram that wasn't one" {
+  with_server(() => {
+    expect send("page", "hello") == ""
+    expect send("page", `{"citations":[{"journal":"Nowhere"}]}`)
+      == `{"answers":[{"status":"unknown_journal"}]}`
+  })
+}
+
+test "the server doesn't start without a sound catalog" {
+  scenarios.run(main, autostart: false, files: [("bad.json", "[")], () => {
+    ended = run_command("--listen 127.0.0.1:8090 --catalog {each("bad.json", "absent.json")}")
+    expect ended.exit_code == 2 and ended.stderr.contains("can't load the catalog")
+  })
+}
+
+test "SIGTERM stops the server cleanly" {
+  with_server(() => {
+    since = checkpoint()
+    send_sigterm()
+    expect since.exit_codes() == [0] and checkpoint().at - since.at < 1000
+  })
+}
