@@ -1,15 +1,20 @@
 // Reads the operator's catalog. Anything doubtful refuses the whole file, since a guess could
 // promise access that a library doesn't have.
 import json { Json }
-import ./catalog { Catalog, JournalId }
+import ./catalog { Catalog, Journal, JournalId }
+import ./issues { Issue }
+import ./label { Label }
 import ./names { Issn }
+import ./period { Period }
 
 type Title = Text where not it.is_blank(), "can't be blank"
 
 data CatalogEntry is Json { journals: List<JournalEntry> }
 
-data JournalEntry { titles: List<Title>, issns: List<Issn> = [] }
+data JournalEntry { titles: List<Title>, issns: List<Issn> = [], issues: List<IssueEntry> = [] }
   where not titles.is_empty(), "needs a title"
+
+data IssueEntry { date: Period, volume: Label?, issue: Label? }
 
 // `place` is a path in the file, such as journals[2].
 pub data Mistake { place: Text, reason: LogLine }
@@ -25,7 +30,11 @@ pub fn parse(contents: [u8]) -> Catalog fails Mistake {
 
   var built = Catalog {}
   for id, entry in file.journals { add_names(edit built, id, entry) }
-  for id, entry in file.journals { check_names(built, entry, "journals[{id}]") }
+  for id, entry in file.journals {
+    check_names(built, entry, "journals[{id}]")
+    built.journals.push(Journal { issues: read_issues(entry.issues, "journals[{id}].issues") })
+  }
+
   built
 }
 
@@ -45,4 +54,17 @@ fn check_names(built: Catalog, entry: JournalEntry, place: Str) {
   if entry.issns.is_empty() and entry.titles.any(title => built.journals_named(title).size > 1) {
     fail Mistake { place, reason: "shares a title with another journal, so it needs an ISSN" }
   }
+}
+
+fn read_issues(entries: [IssueEntry], place: Str) -> List<Issue> {
+  var run = List<Issue>()
+  for position, entry in entries {
+    if run.last() is some(previous) and entry.date.last < previous.date.first {
+      fail Mistake { place: "{place}[{position}]", reason: "is older than the issue before it" }
+    }
+
+    run.push(Issue { position, date: entry.date, volume: entry.volume, number: entry.issue })
+  }
+
+  run
 }

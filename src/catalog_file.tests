@@ -25,3 +25,13 @@ test "journals may share a title only if their ISSNs tell them apart" {
 test "a journal may go back to an earlier title" {
   expect mistake_in_journals(`{"titles":["A","B","A"]}`) == ""
 }
+
+fn mistake_in_issues(entries: Str) -> Text {
+  mistake_in_journals(`{"titles":["A"],"issues":[` + entries + "]}")
+}
+
+test "issues are listed oldest first" {
+  expect mistake_in_issues(`{"date":"2020-12"},{"date":"2020-11"}`)
+    == "journals[0].issues[1]: is older than the issue before it"
+  expect mistake_in_issues(`{"date":"2020-12"},{"date":"2020","issue":"Index"}`) == ""
+}

@@ -1,6 +1,8 @@
 // The wire format. A request is one datagram of JSON, and so is its reply.
+import format
 import json { Json }
 import ./catalog { Catalog }
+import ./issues { Details }
 import ./lookup { Answer, Citation }
 
 const max_citations = 50
@@ -9,7 +11,7 @@ type RequestId = Text where it.size <= 100
 
 // Citations are decoded one at a time, so that a bad one doesn't spoil the others.
 data Request is Json { id: RequestId?, citations: List<json.RawJson> }
-data CitationJson is Json { journal: Text }
+data CitationJson is Json { journal: Text, details: format.Flat<Details> }
 
 data Reply is Json {
   id: Text?,
@@ -19,7 +21,7 @@ data Reply is Json {
 }
 
 type Refusal = bad_request | too_many_citations
-type Status = needs_detail | not_held | unknown_journal | invalid
+type Status = needs_detail | not_held | unknown_journal | unknown_issue | invalid
 data AnswerJson { status: Status, detail: Text? = none, reason: Text? = none }
 
 // Returns the reply to a datagram, or none if it isn't a JSON object with citations. No reply is
@@ -42,11 +44,11 @@ fn reply_to(known: Catalog, request: Request) -> Reply {
 }
 
 fn answer_citation(known: Catalog, raw: json.RawJson) -> AnswerJson {
-  CitationJson { journal } = raw.decode<CitationJson>() catch e {
+  CitationJson { journal, details } = raw.decode<CitationJson>() catch e {
     return AnswerJson { status: :invalid, reason: explain(e) }
   }
 
-  answer_json(lookup.answer(known, Citation { journal }))
+  answer_json(lookup.answer(known, Citation { journal, details: details.value }))
 }
 
 fn answer_json(answer: Answer) -> AnswerJson {
@@ -54,6 +56,7 @@ fn answer_json(answer: Answer) -> AnswerJson {
     :needs_issn => AnswerJson { status: :needs_detail, detail: "issn" }
     :not_held => AnswerJson { status: :not_held }
     :unknown_journal => AnswerJson { status: :unknown_journal }
+    :unknown_issue => AnswerJson { status: :unknown_issue }
   }
 }
 

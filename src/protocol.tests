@@ -32,3 +32,19 @@ test "a bad request is refused with its id" {
 test "what isn't a request gets no reply" {
   expect reply(each("", "hello", "[]", `{"citations":[`, `{"id":"q","answers":[]}`)) is none
 }
+
+fn expect_answer(citation: Str, answer: Str) {
+  expect reply(request_for([citation])) == reply_with([answer])
+}
+
+test "details that fit no issue, or contradict each other, find nothing" {
+  expect_answer(`{"journal":"Pond Life","volume":99}`, `{"status":"unknown_issue"}`)
+  expect_answer(`{"journal":"Pond Life","date":"2023","volume":"2"}`, `{"status":"unknown_issue"}`)
+}
+
+test "a malformed detail is reported, and not ignored" {
+  expect_answer(
+    `{"journal":"Pond Life","volume":""}`,
+    `{"status":"invalid","reason":"volume must be a number, or text that isn't blank"}`,
+  )
+}

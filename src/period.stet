@@ -1,0 +1,43 @@
+// Dates as covers and citations give them, which is seldom to the day.
+import time { Date, YearMonth }
+
+// The days from `first` to `last`, including both.
+pub data Period { first: Date, last: Date } where first <= last
+
+pub fn Period.overlaps(self, other: Period) -> Bool {
+  claim result == any day: Date { @first <= day <= @last and other.first <= day <= other.last }
+
+  spec start = if @first < other.first { other.first } else { @first }
+  prove if @first <= other.last and other.first <= @last {
+    @first <= start <= @last and other.first <= start <= other.last
+  }
+
+  @first <= other.last and other.first <= @last
+}
+
+pub Period is Shown {
+  fn text(self) -> Text { "{@first}/{@last}" }
+}
+
+pub Period is FromText {
+  misfit = "must be a date such as 2026, 2026-03, 2026-03-15 or 2025-12/2026-02"
+
+  fn read(text: Str) -> Period? {
+    (start, end) = text.cut('/')
+    first = (try read_single(start)).first
+    last = (try read_single(end else start)).last
+    if first <= last { Period { first, last } } else { none }
+  }
+}
+
+// Reads one year, month or day.
+fn read_single(text: Str) -> Period? {
+  if Date.parse(text) is some(day) { return Period { first: day, last: day } }
+  if YearMonth.parse(text) is some(month) {
+    return Period { first: month.first_day(), last: month.last_day() }
+  }
+
+  if text.size != 4 { return none }
+  year = try text.parse_digits(10)
+  Period { first: try Date.of(year, 1, 1), last: try Date.of(year, 12, 31) }
+}

@@ -1,0 +1,35 @@
+// Short ways to write the values that several modules' tests need. "" leaves a detail out.
+import time { Date }
+import ./issues { Details, Issue }
+import ./label { Label }
+import ./period { Period }
+
+pub fn day(text: Str) -> Date { Date.parse(text) else panic("that isn't a day") }
+
+pub fn cite(date: Str, volume: Str = "", issue: Str = "") -> Details {
+  Details { date: Period.read(date), volume: Label.read(volume), issue: Label.read(issue) }
+}
+
+// Makes a journal's issues from their dates, volumes and numbers.
+pub fn run_of(covers: [(Str, Str, Str)]) -> List<Issue> {
+  List.filled_by(covers.size, position => {
+    (date, volume, number) = covers[position]
+    Issue {
+      position,
+      date: Period.read(date) else panic("that isn't a date"),
+      volume: Label.read(volume),
+      number: Label.read(number),
+    }
+  })
+}
+
+// It has a double issue that spans two years, an unnumbered one, and volumes that start again at 1.
+pub fn awkward_run() -> List<Issue> {
+  run_of([
+    ("2020-03", "1", "1"),
+    ("2020-12/2021-01", "1", "2-3"),
+    ("2021-06-15", "2", "1"),
+    ("2021", "2", ""),
+    ("2022-03", "1", "1"),
+  ])
+}
