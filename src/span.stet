@@ -1,0 +1,80 @@
+// A stretch of a journal's run, such as a subscription's range or a gap in it.
+import time { Date }
+import ./issues { Details, Issue }
+import ./label { Label }
+
+// A span includes its bounds. A volume or an issue becomes a position, since its number may be used
+// again after a renaming, and its name has no order.
+pub type Bound = open | day(Date) | position(Size)
+pub data Span { from: Bound = :open, to: Bound = :open }
+
+// Returns whether all of the issue is inside. One dated 2020-12/2021-01 isn't inside 2020.
+pub fn Span.contains(self, issue: Issue) -> Bool {
+  @has_begun(issue.position, issue.date.first) and not @has_ended(issue.position, issue.date.last)
+}
+
+// Returns whether any of the issue is inside.
+pub fn Span.touches(self, issue: Issue) -> Bool {
+  claim if @contains(issue) { result }
+
+  @has_begun(issue.position, issue.date.last) and not @has_ended(issue.position, issue.date.first)
+}
+
+fn Span.has_begun(self, position: Size, day: Date) -> Bool {
+  match @from {
+    :open => true
+    :day(first) => first <= day
+    :position(first) => first <= position
+  }
+}
+
+fn Span.has_ended(self, position: Size, day: Date) -> Bool {
+  match @to {
+    :open => false
+    :day(last) => last < day
+    :position(last) => last < position
+  }
+}
+
+pub table SpanError | reason: Literal {
+  no_such_issue     | "names an issue that the journal doesn't list"
+  ambiguous         | "could mean several places in the journal's run, so it needs more detail"
+  backward          | "ends before it begins"
+}
+
+// Returns the span from the start of `from` to the end of `to`. An end with no details is open.
+pub fn between(from: Details, to: Details, run: [Issue]) -> Span fails SpanError {
+  span = Span { from: extent(from, run).from, to: extent(to, run).to }
+  is_backward = match (span.from, span.to) {
+    (:open, _) | (_, :open) => false
+    (:day(first), :day(last)) => last < first
+    (:position(end), _) | (_, :position(end)) => not span.touches(run[end])
+  }
+
+  if is_backward { fail :backward }
+  span
+}
+
+// A date by itself needn't have an issue, so that a subscription can end in the future.
+fn extent(details: Details, run: [Issue]) -> Span fails SpanError {
+  if details.volume is none and details.issue is none {
+    date = details.date else return Span {}
+    return Span { from: :day(date.first), to: :day(date.last) }
+  }
+
+  named = details.candidates(run)
+  first = named.first()?.position else fail :no_such_issue
+  last = named[named.size - 1].position
+  if last - first + 1 != named.size or repeats_a_number(named) { fail :ambiguous }
+  Span { from: :position(first), to: :position(last) }
+}
+
+// This catches two neighboring volumes with the same number.
+fn repeats_a_number(named: [Issue]) -> Bool {
+  var seen = Set<Label>()
+  for issue in named {
+    if issue.number is some(number) and not seen.add(number) { return true }
+  }
+
+  false
+}

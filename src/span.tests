@@ -1,0 +1,41 @@
+import ./samples { awkward_run, cite, run_of }
+
+fn inside(from: Details, to: Details) -> List<Size> {
+  span = between(from, to, awkward_run())
+  awkward_run().filter(issue => span.contains(issue)).map(issue => issue.position)
+}
+
+test "a span includes both ends, and either may be open" {
+  expect inside(cite(""), cite("")) == [0, 1, 2, 3, 4]
+  expect inside(cite("", "1", "3"), cite("", "2", "1")) == [1, 2]
+  expect inside(cite("2021"), cite("2099")) == [2, 3, 4]
+  expect inside(cite("2021-06-15"), cite("2021-06-15")) == [2]
+}
+
+test "a span of volumes follows publication, even where the numbers start again" {
+  expect inside(cite("", "2"), cite("")) == [2, 3, 4]
+  expect inside(cite(""), cite("", "2")) == [0, 1, 2, 3]
+}
+
+test "an issue that straddles a date bound is touched, but isn't contained" {
+  run = awkward_run()
+  year = cite(each("2020", "2021"))
+  span = between(year, year, run)
+  expect span.touches(run[1]) and not span.contains(run[1])
+  expect not span.touches(run[4])
+}
+
+test "a bound has to name one place in the run" {
+  expect between(cite("", "3"), cite(""), awkward_run()) fails :no_such_issue
+  expect between(cite(""), cite("", "1"), awkward_run()) fails :ambiguous
+  expect inside(cite(""), cite("2020", "1")) == [0, 1]
+
+  relaunched = run_of([("2020", "1", "1"), ("2021", "1", "1")])
+  expect between(cite(""), cite("", "1"), relaunched) fails :ambiguous
+}
+
+test "a span can't run backward" {
+  from = each(cite("2021"), cite("", "2"))
+  to = each(cite("2020-03"), cite("2020", "1", "1"))
+  expect between(from, to, awkward_run()) fails :backward
+}
