@@ -1,0 +1,28 @@
+import ./samples { day }
+
+fn lifted(embargo: Str, published: Str) -> Date? {
+  (Embargo.read(embargo) else panic("that isn't an embargo")).lifts_on(day(published))
+}
+
+test "a wall moves by the day, the month or the year" {
+  expect lifted("P365D", "2026-03-15") == day("2027-03-15")
+  expect lifted("P12M", "2026-03-15") == day("2027-03-01")
+  expect lifted("P1Y", "2026-03-15") == day("2027-01-01")
+}
+
+test "leap days and short months are counted" {
+  expect lifted("P365D", "2023-03-15") == day("2024-03-14")
+  expect lifted("P1M", "2026-01-31") == day("2026-02-01")
+}
+
+test "an embargo that outlasts the calendar never lifts" {
+  expect lifted(each("P1D", "P1M", "P1Y", "P4294967295Y"), "9999-12-31") is none
+}
+
+test "other notations are refused" {
+  expect Embargo.read(each("", "P", "PY", "1Y", "P-1Y", "P1W", "P1YY", "R1Y", "R10Y;P30D")) is none
+}
+
+test "an embargo reads back from its text" (embargo: Embargo) {
+  expect Embargo.read(embargo.text()) == embargo
+}
