@@ -1,0 +1,70 @@
+// What a source holds of a journal, and when each issue opens to readers.
+import time { Date }
+import ./embargo { Embargo }
+import ./issues { Issue }
+import ./span { Span }
+
+pub data Holding { range: Span = Span {}, gaps: List<Span> = [], embargo: Embargo? = none }
+
+// Where an issue's date is vague, each doubt counts against access.
+pub spec fn Holding.serves(self, issue: Issue, day: Date) -> Bool {
+  @range.contains(issue)
+    and not @gaps.any(gap => gap.touches(issue))
+    and issue.date.first <= day
+    and not (@embargo is some(wall) and wall.withholds(issue.date.last, day))
+}
+
+// An opening is the first day of access, or none if that never comes.
+pub fn is_open(opening: Date?, day: Date) -> Bool { opening is some(first) and first <= day }
+
+fn later(a: Date, b: Date) -> Date {
+  if a < b { b } else { a }
+}
+
+fn Holding.opening(self, issue: Issue) -> Date? {
+  claim every day: Date { is_open(result, day) == @serves(issue, day) }
+
+  if not @range.contains(issue) or @gaps.any(gap => gap.touches(issue)) { return none }
+  wall = @embargo else return issue.date.first
+  later(issue.date.first, try wall.lifts_on(issue.date.last))
+}
+
+// All that one source holds of one journal, such as a backfile and a current subscription.
+pub data Offer { source: Str, holdings: [Holding] }
+
+pub spec fn Offer.serves(self, issue: Issue, day: Date) -> Bool {
+  any holding in @holdings { holding.serves(issue, day) }
+}
+
+pub spec fn Offer.serves_all(self, candidates: [Issue], day: Date) -> Bool {
+  every issue in candidates { @serves(issue, day) }
+}
+
+pub fn Offer.opening(self, issue: Issue) -> Date? {
+  claim every day: Date { is_open(result, day) == @serves(issue, day) }
+
+  var earliest: Date? = none
+  for at, holding in @holdings {
+    invariant every day: Date {
+      is_open(earliest, day) == any done in @holdings[..at] { done.serves(issue, day) }
+    }
+
+    if holding.opening(issue) is some(first) and not is_open(earliest, first) { earliest = first }
+  }
+
+  earliest
+}
+
+pub fn Offer.opening_of_all(self, candidates: [Issue]) -> Date? {
+  require not candidates.is_empty()
+  claim every day: Date { is_open(result, day) == @serves_all(candidates, day) }
+
+  var latest = try @opening(candidates[0])
+  for at in 1..candidates.size {
+    invariant every day: Date { (latest <= day) == @serves_all(candidates[..at], day) }
+
+    latest = later(latest, try @opening(candidates[at]))
+  }
+
+  latest
+}

@@ -1,0 +1,37 @@
+import ./samples { awkward_run, day }
+
+fn openings(holdings: [Holding]) -> List<Text> {
+  offer = Offer { source: "Archive", holdings }
+  awkward_run().map(issue => offer.opening(issue)?.text() else "never")
+}
+
+test "with no embargo, an issue opens when its date begins" {
+  expect openings([Holding {}])
+    == ["2020-03-01", "2020-12-01", "2021-06-15", "2021-01-01", "2022-03-01"]
+}
+
+test "an embargo counts from the end of an issue's date" {
+  expect openings([Holding { embargo: Embargo.read("P1Y") }])
+    == ["2021-01-01", "2022-01-01", "2022-01-01", "2022-01-01", "2023-01-01"]
+}
+
+test "an issue in a gap or outside the range never opens" {
+  holding = Holding {
+    range: Span { to: :position(3) },
+    gaps: [Span { from: :day(day("2020-12-01")), to: :day(day("2020-12-31")) }],
+  }
+
+  expect openings([holding]) == ["2020-03-01", "never", "2021-06-15", "2021-01-01", "never"]
+}
+
+test "a backfile isn't hidden by an embargo on the same source's subscription" {
+  var holdings = [
+    Holding { embargo: Embargo.read("P5Y") },
+    Holding { range: Span { to: :position(0) } },
+  ]
+  if each(false, true) { holdings.reverse() }
+  expect openings(holdings)[..2] == ["2020-03-01", "2026-01-01"]
+
+  offer = Offer { source: "Archive", holdings }
+  expect offer.opening_of_all(awkward_run()) == day("2027-01-01")
+}
