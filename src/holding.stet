@@ -17,6 +17,10 @@ pub spec fn Holding.serves(self, issue: Issue, day: Date) -> Bool {
 // An opening is the first day of access, or none if that never comes.
 pub fn is_open(opening: Date?, day: Date) -> Bool { opening is some(first) and first <= day }
 
+pub fn sooner(a: Date?, b: Date?) -> Date? {
+  if b is some(day) and not is_open(a, day) { b } else { a }
+}
+
 fn later(a: Date, b: Date) -> Date {
   if a < b { b } else { a }
 }
@@ -49,7 +53,7 @@ pub fn Offer.opening(self, issue: Issue) -> Date? {
       is_open(earliest, day) == any done in @holdings[..at] { done.serves(issue, day) }
     }
 
-    if holding.opening(issue) is some(first) and not is_open(earliest, first) { earliest = first }
+    earliest = sooner(earliest, holding.opening(issue))
   }
 
   earliest
@@ -67,4 +71,21 @@ pub fn Offer.opening_of_all(self, candidates: [Issue]) -> Date? {
   }
 
   latest
+}
+
+pub fn Offer.opening_of_any(self, candidates: [Issue]) -> Date? {
+  claim every day: Date {
+    is_open(result, day) == any issue in candidates { @serves(issue, day) }
+  }
+
+  var earliest: Date? = none
+  for at, issue in candidates {
+    invariant every day: Date {
+      is_open(earliest, day) == any done in candidates[..at] { @serves(done, day) }
+    }
+
+    earliest = sooner(earliest, @opening(issue))
+  }
+
+  earliest
 }
