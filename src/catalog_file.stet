@@ -2,6 +2,7 @@
 // promise access that a library doesn't have.
 import json { Json }
 import ./catalog { Catalog, Journal, JournalId }
+import ./detail { Detail }
 import ./issues { Issue }
 import ./label { Label }
 import ./names { Issn }
@@ -66,5 +67,24 @@ fn read_issues(entries: [IssueEntry], place: Str) -> List<Issue> {
     run.push(Issue { position, date: entry.date, volume: entry.volume, number: entry.issue })
   }
 
+  if find_twins(run) is some((first, second)) {
+    fail Mistake { place: "{place}[{second}]", reason: "can't be told apart from issues[{first}]" }
+  }
+
   run
+}
+
+// Returns the positions of two issues that no citation could choose between.
+fn find_twins(run: [Issue]) -> (Size, Size)? {
+  by_date = run.sorted_by(issue => issue.date.first)
+  for at, issue in by_date {
+    for other in by_date[at + 1..] {
+      if issue.date.last < other.date.first { break }
+      if not Detail.all.any(kind => kind.tells_apart(issue, other)) {
+        return (issue.position, other.position)
+      }
+    }
+  }
+
+  none
 }

@@ -35,3 +35,10 @@ test "issues are listed oldest first" {
     == "journals[0].issues[1]: is older than the issue before it"
   expect mistake_in_issues(`{"date":"2020-12"},{"date":"2020","issue":"Index"}`) == ""
 }
+
+test "any two issues have to differ in some detail" {
+  first = `{"date":"2020","issue":"1-2"},{"date":"2020-06","issue":3},`
+  expect mistake_in_issues(first + `{"date":"2020-09","issue":2}`)
+    == "journals[0].issues[2]: can't be told apart from issues[0]"
+  expect mistake_in_issues(first + each(`{"date":"2021","issue":2}`, `{"date":"2020"}`)) == ""
+}
