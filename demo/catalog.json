@@ -31,5 +31,34 @@
         {"date": "2026-04-15", "volume": 30, "issue": 2}
       ]
     }
+  ],
+  "sources": [
+    {
+      "name": "Publisher Direct",
+      "holdings": [
+        {"journal": "Freshwater Ecology", "from": {"date": "2025"}, "to": {"date": "2030"}}
+      ]
+    },
+    {
+      "name": "Scholars Archive",
+      "holdings": [
+        {"journal": "1234-5679", "missing": [{"date": "2024", "issue": 2}], "embargo": "P5Y"},
+        {"journal": "1111-1119", "from": {"volume": 8}, "embargo": "P6M"}
+      ]
+    },
+    {
+      "name": "Print Stacks",
+      "holdings": [
+        {
+          "journal": "Pond Life",
+          "to": {"date": "2024"},
+          "gaps": [{"from": {"date": "2024-03"}, "to": {"date": "2024-06"}}]
+        }
+      ]
+    }
+  ],
+  "institutions": [
+    {"name": "Northfield", "sources": ["Scholars Archive", "Publisher Direct", "Print Stacks"]},
+    {"name": "Lakeside", "sources": ["Scholars Archive"]}
   ]
 }

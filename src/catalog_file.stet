@@ -1,21 +1,44 @@
 // Reads the operator's catalog. Anything doubtful refuses the whole file, since a guess could
 // promise access that a library doesn't have.
 import json { Json }
-import ./catalog { Catalog, Journal, JournalId }
+import ./catalog { Catalog, Institution, Journal, JournalId, Source, SourceId }
 import ./detail { Detail }
-import ./issues { Issue }
+import ./embargo { Embargo }
+import ./holding { Holding }
+import ./issues { Details, Issue }
 import ./label { Label }
 import ./names { Issn }
 import ./period { Period }
+import ./span { Span }
 
-type Title = Text where not it.is_blank(), "can't be blank"
+type Name = Text where not it.is_blank(), "can't be blank"
 
-data CatalogEntry is Json { journals: List<JournalEntry> }
+// Every answer in a reply may have a source's name, and they all have to fit in one datagram.
+type SourceName = Name where it.size <= 100, "can't be over 100 bytes"
 
-data JournalEntry { titles: List<Title>, issns: List<Issn> = [], issues: List<IssueEntry> = [] }
+data CatalogEntry is Json {
+  journals: List<JournalEntry>,
+  sources: List<SourceEntry> = [],
+  institutions: List<InstitutionEntry> = [],
+}
+
+data JournalEntry { titles: List<Name>, issns: List<Issn> = [], issues: List<IssueEntry> = [] }
   where not titles.is_empty(), "needs a title"
 
 data IssueEntry { date: Period, volume: Label?, issue: Label? }
+data SourceEntry { name: SourceName, holdings: List<HoldingEntry> }
+
+data HoldingEntry {
+  journal: Name,
+  from: Details = Details {},
+  to: Details = Details {},
+  missing: List<Details> = [],
+  gaps: List<GapEntry> = [],
+  embargo: Embargo?,
+}
+
+data GapEntry { from: Details, to: Details }
+data InstitutionEntry { name: Name, sources: List<Name> }
 
 // `place` is a path in the file, such as journals[2].
 pub data Mistake { place: Text, reason: LogLine }
@@ -34,6 +57,28 @@ pub fn parse(contents: [u8]) -> Catalog fails Mistake {
   for id, entry in file.journals {
     check_names(built, entry, "journals[{id}]")
     built.journals.push(Journal { issues: read_issues(entry.issues, "journals[{id}].issues") })
+  }
+
+  var source_ids = Map<Text, SourceId>()
+  for id, entry in file.sources {
+    place = "sources[{id}]"
+    key = names.text_key(entry.name)
+    if source_ids.has(key) {
+      fail Mistake { place, reason: "has the name of an earlier one" }
+    }
+
+    source_ids[key] = id
+    built.sources.push(read_source(built, entry, place))
+  }
+
+  for at, entry in file.institutions {
+    place = "institutions[{at}]"
+    key = names.text_key(entry.name)
+    if built.institutions.has(key) {
+      fail Mistake { place, reason: "has the name of an earlier one" }
+    }
+
+    built.institutions[key] = read_institution(source_ids, entry, place)
   }
 
   built
@@ -87,4 +132,66 @@ fn find_twins(run: [Issue]) -> (Size, Size)? {
   }
 
   none
+}
+
+fn read_source(built: Catalog, entry: SourceEntry, source_place: Str) -> Source {
+  var source = Source { name: entry.name }
+  for at, held in entry.holdings {
+    place = "{source_place}.holdings[{at}]"
+    journal = match built.journals_named(held.journal) {
+      [] => fail Mistake { place, reason: "names a journal that isn't listed" }
+      [only] => only
+      else => fail Mistake { place, reason: "names several journals, so it needs an ISSN" }
+    }
+
+    source.holdings.get_or_insert(journal, [])
+      .push(read_holding(held, built.journals[journal].issues, place))
+  }
+
+  source
+}
+
+fn read_holding(entry: HoldingEntry, run: [Issue], place: Str) -> Holding {
+  var gaps = List<Span>()
+  for at, lost in entry.missing {
+    gaps.push(read_gap(lost, lost, run, "{place}.missing[{at}]"))
+  }
+
+  for at, gap in entry.gaps {
+    gaps.push(read_gap(gap.from, gap.to, run, "{place}.gaps[{at}]"))
+  }
+
+  Holding { range: read_span(entry.from, entry.to, run, place), gaps, embargo: entry.embargo }
+}
+
+// A gap with no issue in it is probably mistyped, which would leave a missing issue available.
+fn read_gap(from: Details, to: Details, run: [Issue], place: Str) -> Span {
+  gap = read_span(from, to, run, place)
+  if not run.any(issue => gap.touches(issue)) {
+    fail Mistake { place, reason: "has no issue in it" }
+  }
+
+  gap
+}
+
+fn read_span(from: Details, to: Details, run: [Issue], place: Str) -> Span {
+  span.between(from, to, run) catch e { fail Mistake { place, reason: "{e.reason}" } }
+}
+
+fn read_institution(
+  source_ids: Map<Text, SourceId>,
+  entry: InstitutionEntry,
+  place: Str,
+) -> Institution {
+  var sources = List<SourceId>()
+  for at, name in entry.sources {
+    id = source_ids.get(names.text_key(name)) else fail Mistake {
+      place: "{place}.sources[{at}]",
+      reason: "names a source that isn't listed",
+    }
+
+    sources.push(id)
+  }
+
+  Institution { sources }
 }

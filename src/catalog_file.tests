@@ -42,3 +42,50 @@ test "any two issues have to differ in some detail" {
     == "journals[0].issues[2]: can't be told apart from issues[0]"
   expect mistake_in_issues(first + each(`{"date":"2021","issue":2}`, `{"date":"2020"}`)) == ""
 }
+
+fn mistake_in_sources(sources: Str, institutions: Str = "") -> Text {
+  journals = `{"titles":["A"],"issues":[{"date":"2020","volume":1},{"date":"2021","volume":2}]},`
+    + `{"titles":["B"],"issns":["1234-5679"]},{"titles":["B"],"issns":["2434-561X"]}`
+  mistake_in(
+    `{"journals":[`
+      + journals
+      + `],"sources":[`
+      + sources
+      + `],"institutions":[`
+      + institutions
+      + "]}"
+  )
+}
+
+fn mistake_in_holding(held: Str) -> Text {
+  mistake_in_sources(`{"name":"S","holdings":[` + held + "]}").trim_prefix("sources[0].")
+}
+
+test "a holding names exactly one journal" {
+  expect mistake_in_holding(`{"journal":"2434-561X"}`) == ""
+  expect mistake_in_holding(`{"journal":"B"}`)
+    == "holdings[0]: names several journals, so it needs an ISSN"
+  expect mistake_in_holding(`{"journal":"C"}`) == "holdings[0]: names a journal that isn't listed"
+}
+
+test "a slip that would widen a holding is refused" {
+  expect mistake_in_holding(`{"journal":"A","embargoe":"P1Y"}`).starts_with("holdings[0].embargoe")
+  expect mistake_in_holding(`{"journal":"A","to":{"vol":1}}`).starts_with("holdings[0].to.vol")
+  expect mistake_in_holding(`{"journal":"A","to":{"volume":3}}`)
+    == "holdings[0]: names an issue that the journal doesn't list"
+  expect mistake_in_holding(`{"journal":"A","missing":[{"date":"2012"}]}`)
+    == "holdings[0].missing[0]: has no issue in it"
+  expect mistake_in_holding(`{"journal":"A","gaps":[{"from":{"volume":2},"to":{"volume":1}}]}`)
+    == "holdings[0].gaps[0]: ends before it begins"
+}
+
+test "sources and institutions have names of their own" {
+  source = `{"name":"S","holdings":[]}`
+  expect mistake_in_sources("{source},{source}") == "sources[1]: has the name of an earlier one"
+  expect mistake_in_sources(source.replace("S", "S".repeat(101)))
+    == "sources[0].name: can't be over 100 bytes"
+  expect mistake_in_sources(source, `{"name":"U","sources":["S"]},{"name":"u","sources":[]}`)
+    == "institutions[1]: has the name of an earlier one"
+  expect mistake_in_sources(source, `{"name":"U","sources":["S","T"]}`)
+    == "institutions[0].sources[1]: names a source that isn't listed"
+}
