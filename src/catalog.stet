@@ -27,15 +27,11 @@ pub fn Catalog.institution_named(self, name: Str) -> read Institution? {
   @institutions.get(names.text_key(name))
 }
 
+pub fn Source.offer(self, journal: JournalId) -> Offer? {
+  Offer { source: @name, holdings: try @holdings.get(journal) }
+}
+
 // Returns what the institution's sources hold of a journal, in its order of preference.
 pub fn Catalog.offers(self, institution: Institution, journal: JournalId) -> List<Offer> {
-  var found = List<Offer>()
-  for id in institution.sources {
-    source = @sources[id]
-    if source.holdings.get(journal) is some(holdings) {
-      found.push(Offer { source: source.name, holdings })
-    }
-  }
-
-  found
+  institution.sources.filter_map(id => @sources[id].offer(journal))
 }

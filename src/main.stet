@@ -7,6 +7,7 @@ import io
 import net
 import serving
 import tasks
+import time
 import ./catalog { Catalog }
 import ./catalog_file
 import ./protocol
@@ -30,7 +31,7 @@ fn next_datagram(socket: net.Socket) -> tasks.Next<Datagram> {
 }
 
 fn handle_datagram(socket: net.Socket, known: Catalog, datagram: Datagram) {
-  reply = protocol.respond(known, datagram.bytes) else return
+  reply = protocol.respond(known, datagram.bytes, time.date(Clock.now())) else return
 
   // A lookup changes nothing, so a client whose reply is lost just asks again.
   _ = Udp.reply(socket, datagram.sender, reply)

@@ -1,5 +1,7 @@
 // These tests run the real main on a simulated network and clock.
-import server/scenarios { checkpoint, run_command, send_sigterm, udp_connect_to, write_bytes }
+import server/scenarios {
+  checkpoint, move_clock, run_command, send_sigterm, udp_connect_to, write_bytes,
+}
 
 with scenarios
 
@@ -25,7 +27,7 @@ fn send(client: Str, datagram: Str) -> Text {
 test "a request is answered, even after a datagram that wasn't one" {
   with_server(() => {
     expect send("page", "hello") == ""
-    expect send("page", `{"citations":[{"journal":"Nowhere"}]}`)
+    expect send("page", `{"institution":"Lakeside","citations":[{"journal":"Nowhere"}]}`)
       == `{"answers":[{"status":"unknown_journal"}]}`
   })
 }
@@ -42,5 +44,20 @@ test "SIGTERM stops the server cleanly" {
     since = checkpoint()
     send_sigterm()
     expect since.exit_codes() == [0] and checkpoint().at - since.at < 1000
+  })
+}
+
+fn set_clock(timestamp: Str) {
+  move_clock((time.parse(timestamp) else panic("that isn't a timestamp")) - Clock.now())
+}
+
+test "an embargo lifts at midnight UTC, while the server runs" {
+  request = `{"institution":"Lakeside","citations":[{"journal":"1111-1119","volume":8}]}`
+  with_server(() => {
+    set_clock("2027-05-31T23:59:50Z")
+    expect send("page", request).contains(`"available_on":"2027-06-01"`)
+    move_clock(10s)
+    expect send("page", request)
+      == `{"answers":[{"status":"available","source":"Scholars Archive"}]}`
   })
 }

@@ -20,6 +20,7 @@ pub Period is Shown {
 }
 
 pub Period is FromText {
+  is_number = true  // for a year
   misfit = "must be a date such as 2026, 2026-03, 2026-03-15 or 2025-12/2026-02"
 
   fn read(text: Str) -> Period? {

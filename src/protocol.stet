@@ -1,7 +1,8 @@
 // The wire format. A request is one datagram of JSON, and so is its reply.
 import format
 import json { Json }
-import ./catalog { Catalog }
+import time { Date }
+import ./catalog { Catalog, Institution }
 import ./issues { Details }
 import ./lookup { Answer, Citation }
 
@@ -10,7 +11,7 @@ const max_citations = 50
 type RequestId = Text where it.size <= 100
 
 // Citations are decoded one at a time, so that a bad one doesn't spoil the others.
-data Request is Json { id: RequestId?, citations: List<json.RawJson> }
+data Request is Json { id: RequestId?, institution: Text, citations: List<json.RawJson> }
 data CitationJson is Json { journal: Text, details: format.Flat<Details> }
 
 data Reply is Json {
@@ -20,13 +21,28 @@ data Reply is Json {
   reason: Text? = none,
 }
 
-type Refusal = bad_request | too_many_citations
-type Status = needs_detail | not_held | unknown_journal | unknown_issue | invalid
-data AnswerJson { status: Status, detail: Text? = none, reason: Text? = none }
+type Refusal = bad_request | too_many_citations | unknown_institution
+
+type Status =
+  | available
+  | embargoed
+  | needs_detail
+  | not_held
+  | unknown_journal
+  | unknown_issue
+  | invalid
+
+data AnswerJson {
+  status: Status,
+  source: Text? = none,
+  available_on: Date? = none,
+  detail: Text? = none,
+  reason: Text? = none,
+}
 
 // Returns the reply to a datagram, or none if it isn't a JSON object with citations. No reply is
 // one of those, so two servers can't be tricked into answering each other forever.
-pub fn respond(known: Catalog, datagram: [u8]) -> Text? {
+pub fn respond(known: Catalog, datagram: [u8], today: Date) -> Text? {
   message = json.parse(datagram) catch _ { return none }
   if not message.at("citations").has_value() { return none }
   request = message.root().decode<Request>() catch e {
@@ -34,25 +50,44 @@ pub fn respond(known: Catalog, datagram: [u8]) -> Text? {
     return json.encode(Reply { id, error: :bad_request, reason: explain(e) })
   }
 
-  json.encode(reply_to(known, request))
+  json.encode(reply_to(known, request, today))
 }
 
-fn reply_to(known: Catalog, request: Request) -> Reply {
-  Request { id, citations } = request
+fn reply_to(known: Catalog, request: Request, today: Date) -> Reply {
+  // Each citation gets its own answer, in its own place.
+  claim if known.institution_named(request.institution) is some(asker)
+      and request.citations.size <= max_citations {
+    result.answers is some(answers)
+      and answers.size == request.citations.size
+      and every at, citation in request.citations {
+        answers[at] == answer_citation(known, asker, citation, today)
+      }
+  }
+
+  Request { id, institution, citations } = request
   if citations.size > max_citations { return Reply { id, error: :too_many_citations } }
-  Reply { id, answers: citations.map(citation => answer_citation(known, citation)) }
+  asker = known.institution_named(institution) else return Reply { id, error: :unknown_institution }
+  Reply { id, answers: citations.map(citation => answer_citation(known, asker, citation, today)) }
 }
 
-fn answer_citation(known: Catalog, raw: json.RawJson) -> AnswerJson {
+fn answer_citation(
+  known: Catalog,
+  asker: Institution,
+  raw: json.RawJson,
+  today: Date,
+) -> AnswerJson {
   CitationJson { journal, details } = raw.decode<CitationJson>() catch e {
     return AnswerJson { status: :invalid, reason: explain(e) }
   }
 
-  answer_json(lookup.answer(known, Citation { journal, details: details.value }))
+  answer_json(lookup.answer(known, asker, Citation { journal, details: details.value }, today))
 }
 
 fn answer_json(answer: Answer) -> AnswerJson {
   match answer {
+    :available(source) => AnswerJson { status: :available, source }
+    :embargoed(source, until) => AnswerJson { status: :embargoed, source, available_on: until }
+    :needs(detail) => AnswerJson { status: :needs_detail, detail: detail.name }
     :needs_issn => AnswerJson { status: :needs_detail, detail: "issn" }
     :not_held => AnswerJson { status: :not_held }
     :unknown_journal => AnswerJson { status: :unknown_journal }

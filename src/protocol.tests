@@ -1,10 +1,16 @@
 import ./catalog_file
+import ./samples { day }
 
 const demo: [u8] = embed "../demo/catalog.json"
 
-fn reply(datagram: [u8]) -> Text? { respond(catalog_file.parse(demo), datagram) }
+fn reply(datagram: [u8]) -> Text? {
+  respond(catalog_file.parse(demo), datagram, day("2027-01-07"))
+}
 
-fn request_for(citations: [Str]) -> Text { `{"id":"q","citations":[` + citations.join(",") + "]}" }
+fn request_for(citations: [Str]) -> Text {
+  `{"id":"q","institution":"Northfield","citations":[` + citations.join(",") + "]}"
+}
+
 fn reply_with(answers: [Str]) -> Text { `{"id":"q","answers":[` + answers.join(",") + "]}" }
 
 test "answers keep the order of the citations, and a bad one keeps its place" {
@@ -25,7 +31,7 @@ test "a request may have from 0 to 50 citations" {
 }
 
 test "a bad request is refused with its id" {
-  expect reply(`{"id":"q","citations":"Pond Life"}`)
+  expect reply(`{"id":"q","institution":"Northfield","citations":"Pond Life"}`)
     == `{"id":"q","error":"bad_request","reason":"citations must be a list"}`
 }
 
@@ -46,5 +52,48 @@ test "a malformed detail is reported, and not ignored" {
   expect_answer(
     `{"journal":"Pond Life","volume":""}`,
     `{"status":"invalid","reason":"volume must be a number, or text that isn't blank"}`,
+  )
+}
+
+test "an unknown institution is refused" {
+  expect reply(`{"id":"q","institution":"Nowhere","citations":[]}`)
+    == `{"id":"q","error":"unknown_institution"}`
+}
+
+test "every name of a renamed journal finds the issues on both sides of the change" {
+  name = json.quote(each("Pond Life", "freshwater  ecology", "1234-5679", "2434561x"))
+  expect_answer(
+    `{"date":"2023","journal":` + name + "}",
+    `{"status":"available","source":"Print Stacks"}`,
+  )
+  expect_answer(
+    `{"date":"2026","journal":` + name + "}",
+    `{"status":"available","source":"Publisher Direct"}`,
+  )
+}
+
+test "an embargoed article has a source and a date" {
+  expect_answer(
+    `{"journal":"1111-1119","volume":8}`,
+    `{"status":"embargoed","source":"Scholars Archive","available_on":"2027-06-01"}`,
+  )
+}
+
+test "a year with a gap needs the issue, which then decides it" {
+  expect_answer(
+    `{"journal":"Pond Life","date":"2024"}`,
+    `{"status":"needs_detail","detail":"issue"}`,
+  )
+  expect_answer(`{"journal":"Pond Life","date":"2024","issue":2}`, `{"status":"not_held"}`)
+  expect_answer(
+    `{"journal":"Pond Life","date":"2024","issue":4}`,
+    `{"status":"available","source":"Print Stacks"}`,
+  )
+}
+
+test "a year may be a number, a null is unknown, and other fields are ignored" {
+  expect_answer(
+    `{"journal":"Pond Life","date":2023,"volume":null,"pages":"1-9"}`,
+    `{"status":"available","source":"Print Stacks"}`,
   )
 }
