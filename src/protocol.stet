@@ -8,6 +8,10 @@ import ./lookup { Answer, Citation }
 
 const max_citations = 50
 
+// A sender's address can be forged, so large replies to small requests could flood someone else.
+// This is the ratio that QUIC allows for an address that it hasn't checked.
+const max_amplification = 3
+
 type RequestId = Text where it.size <= 100
 
 // Citations are decoded one at a time, so that a bad one doesn't spoil the others.
@@ -19,9 +23,10 @@ data Reply is Json {
   answers: List<AnswerJson>? = none,
   error: Refusal? = none,
   reason: Text? = none,
+  pad_to: Int? = none,
 }
 
-type Refusal = bad_request | too_many_citations | unknown_institution
+type Refusal = bad_request | too_many_citations | unknown_institution | needs_padding
 
 type Status =
   | available
@@ -43,14 +48,27 @@ data AnswerJson {
 // Returns the reply to a datagram, or none if it isn't a JSON object with citations. No reply is
 // one of those, so two servers can't be tricked into answering each other forever.
 pub fn respond(known: Catalog, datagram: [u8], today: Date) -> Text? {
+  claim if result is some(sent) { sent.size <= 3 * datagram.size }
+
+  reply = try full_reply(known, datagram, today)
+  text = json.encode(reply)
+  allowance = max_amplification * datagram.size
+  if text.size <= allowance { return text }
+
+  pad_to = text.size.ceil_div(max_amplification)
+  refusal = json.encode(Reply { id: reply.id, error: :needs_padding, pad_to })
+  if refusal.size <= allowance { refusal } else { none }
+}
+
+fn full_reply(known: Catalog, datagram: [u8], today: Date) -> Reply? {
   message = json.parse(datagram) catch _ { return none }
   if not message.at("citations").has_value() { return none }
   request = message.root().decode<Request>() catch e {
     id = if message.at("id").as_text() is some(text) { RequestId.of(text) } else { none }
-    return json.encode(Reply { id, error: :bad_request, reason: explain(e) })
+    return Reply { id, error: :bad_request, reason: explain(e) }
   }
 
-  json.encode(reply_to(known, request, today))
+  reply_to(known, request, today)
 }
 
 fn reply_to(known: Catalog, request: Request, today: Date) -> Reply {

@@ -97,3 +97,16 @@ test "a year may be a number, a null is unknown, and other fields are ignored" {
     `{"status":"available","source":"Print Stacks"}`,
   )
 }
+
+test "a short request for a long reply is told exactly how far to pad itself" {
+  request = request_for(List.filled(50, `{}`))
+  full = reply_with(List.filled(50, `{"status":"invalid","reason":"journal is needed"}`))
+  refusal = `{"id":"q","error":"needs_padding","pad_to":841}`
+  expect reply(request) == refusal
+  expect reply(request.pad_end(840)) == refusal
+  expect reply(request.pad_end(841)) == full
+}
+
+test "even the shortest request has room for a refusal" {
+  expect reply(`{"citations":0}`) is some(text) and text.contains("needs_padding")
+}
