@@ -3,9 +3,11 @@
 // A UDP server that tells a search page which library source covers each article.
 
 import cli
+import cores
 import io
 import net
 import serving
+import settings
 import tasks
 import time
 import ./catalog { Catalog }
@@ -13,10 +15,38 @@ import ./catalog_file
 import ./protocol
 
 const max_datagram_size = 65_536
+const catalog_check_interval = 5s
 
 data Options is cli.Cli {
   listen: net.Address,  // where to listen for datagrams
   catalog: cli.File,    // the JSON file of journals, sources and institutions
+}
+
+// A request keeps the catalog that it began with, so a reload can't split its answers.
+type Latest { known: Frozen<Catalog> }
+
+fn Latest.get(self) -> Frozen<Catalog> { @known }
+fn Latest.set(edit self, take known: Frozen<Catalog>) { @known = known }
+
+shared port LatestCatalog = Latest { get, set }
+
+// Parses on another thread, so that requests are answered during a reload.
+fn load_catalog(path: Path) -> Frozen<Catalog> {
+  contents = io.read(path)
+  parsed = cores.compute(() => Frozen.of(catalog_file.parse(contents))) catch e {
+    fail settings.invalid("--catalog", "{e}")
+  }
+
+  parsed else fail settings.invalid("--catalog", "the server stopped while it was being read")
+}
+
+fn watch_catalog(path: Path) {
+  settings.on_reload(
+    [path],
+    catalog_check_interval,
+    _ => load_catalog(path),
+    known => LatestCatalog.set(known),
+  )
 }
 
 data Datagram { sender: net.Peer, bytes: List<u8> }
@@ -30,19 +60,20 @@ fn next_datagram(socket: net.Socket) -> tasks.Next<Datagram> {
   }
 }
 
-fn handle_datagram(socket: net.Socket, known: Catalog, datagram: Datagram) {
-  reply = protocol.respond(known, datagram.bytes, time.date(Clock.now())) else return
+fn handle_datagram(socket: net.Socket, datagram: Datagram) {
+  known = LatestCatalog.get()
+  reply = protocol.respond(known.value, datagram.bytes, time.date(Clock.now())) else return
 
   // A lookup changes nothing, so a client whose reply is lost just asks again.
   _ = Udp.reply(socket, datagram.sender, reply)
 }
 
 // Returns true if it was canceled, and false if the socket failed.
-fn serve(socket: net.Socket, known: Catalog) -> Bool {
+fn serve(socket: net.Socket) -> Bool {
   tasks.workers<Datagram>(
     limits: tasks.request_limits,
     () => next_datagram(socket),
-    datagram => handle_datagram(socket, known, datagram),
+    datagram => handle_datagram(socket, datagram),
   )
   tasks.is_canceled()
 }
@@ -50,7 +81,8 @@ fn serve(socket: net.Socket, known: Catalog) -> Bool {
 // The exit code is 2 for a bad option or catalog, and 1 if the socket fails.
 fn main() -> u8 {
   options = cli.read<Options>("journal-access") catch e { return cli.report(e) }
-  known = catalog_file.parse(io.read(options.catalog.path())) catch e {
+  path = options.catalog.path()
+  known = load_catalog(path) catch e {
     return io.report(2, "journal-access: can't load the catalog: {e}")
   }
 
@@ -61,7 +93,11 @@ fn main() -> u8 {
 
   port = LocalPort.of_socket(socket) else panic("a socket that listens has a port")
   Console.line("listening on {options.listen.line_with_port(port)}")
-  was_told_to_stop =
-    tasks.cancel_when(() => serve(socket, known), () => { _ = Signal.wait_for_term() })
-  if was_told_to_stop { 0 } else { io.report(1, "journal-access: the socket failed") }
+  with LatestCatalog = Latest { known } {
+    was_told_to_stop = tasks.cancel_when(
+      () => serve(socket),
+      () => tasks.cancel_when(() => { _ = Signal.wait_for_term() }, () => watch_catalog(path)),
+    )
+    if was_told_to_stop { 0 } else { io.report(1, "journal-access: the socket failed") }
+  }
 }

@@ -1,6 +1,6 @@
 // These tests run the real main on a simulated network and clock.
 import server/scenarios {
-  checkpoint, move_clock, run_command, send_sigterm, udp_connect_to, write_bytes,
+  checkpoint, move_clock, reload_config, run_command, send_sigterm, udp_connect_to, write_bytes,
 }
 
 with scenarios
@@ -59,5 +59,49 @@ test "an embargo lifts at midnight UTC, while the server runs" {
     move_clock(10s)
     expect send("page", request)
       == `{"answers":[{"status":"available","source":"Scholars Archive"}]}`
+  })
+}
+
+// Asks twice about an issue that the demo's Print Stacks has. The request's id is the client's
+// name.
+fn ask_twice(client: Str) -> Text {
+  citation = `{"journal":"Pond Life","date":"2023"}`
+  send(
+    client,
+    `{"id":"` + client + `","institution":"Northfield","citations":[` + "{citation},{citation}]}",
+  )
+}
+
+fn available_twice(client: Str, source: Str) -> Text {
+  answer = `{"status":"available","source":"` + source + `"}`
+  `{"id":"` + client + `","answers":[` + "{answer},{answer}]}"
+}
+
+fn rename_stacks() {
+  reload_config([("catalog.json", demo.replace("Print Stacks", "Annex"))])
+}
+
+test "a new catalog is taken up, and a broken one leaves the last good one in use" {
+  with_server(() => {
+    set_clock("2027-01-07T12:00:00Z")
+    reload_config([("catalog.json", demo[..demo.size / 2])])
+    expect ask_twice("page") == available_twice("page", "Print Stacks")
+    rename_stacks()
+    expect ask_twice("page") == available_twice("page", "Annex")
+  })
+}
+
+test "clients that ask during a reload each get their own reply, from one catalog" {
+  clients = ["a", "b", "c"]
+  with_server(() => {
+    set_clock("2027-01-07T12:00:00Z")
+    for client in clients { udp_connect_to(client, scenarios.port) }
+    (replies, _) = simulate(
+      only: [],
+      () => tasks.all(() => tasks.map(clients, client => ask_twice(client)), rename_stacks),
+    )
+    for at, client in clients {
+      expect ["Print Stacks", "Annex"].any(source => replies[at] == available_twice(client, source))
+    }
   })
 }
