@@ -1,0 +1,106 @@
+#!/usr/bin/env python3
+"""Runs the built server on real sockets, with a large catalog and the largest requests.
+
+An optional argument is the number of ordinary journals, each of which has 100 issues.
+"""
+import json
+import os
+import socket
+import subprocess
+import sys
+import time
+
+JOURNALS = int(sys.argv[1]) if len(sys.argv) > 1 else 2000
+SOURCES = [f"Source {number} ".ljust(100, "x") for number in range(20)]
+MAX_CITATIONS = 50
+MAX_DATAGRAM = 65_507
+
+
+def issues(first_year, volumes, per_volume):
+    return [
+        {
+            "date": f"{first_year + volume}-{1 + issue * 12 // per_volume:02}",
+            "volume": volume + 1,
+            "issue": issue + 1,
+        }
+        for volume in range(volumes)
+        for issue in range(per_volume)
+    ]
+
+
+def write_catalog():
+    """Each ordinary journal has one source. All sources have the Weekly, with the same gaps."""
+    quarterly = issues(1990, 25, 4)
+    journals = [{"titles": [f"Journal {n}"], "issues": quarterly} for n in range(JOURNALS)]
+    journals.append({"titles": ["Weekly"], "issues": issues(1820, 200, 52)})
+    missing = [{"volume": volume, "issue": 7} for volume in range(10, 200, 10)]
+    weekly = {"journal": "Weekly", "missing": missing, "embargo": "P365D"}
+    held = [{"journal": f"Journal {n}"} for n in range(JOURNALS)]
+    sources = [
+        {"name": name, "holdings": [weekly] + held[at :: len(SOURCES)]}
+        for at, name in enumerate(SOURCES)
+    ]
+    institutions = [{"name": "U", "sources": SOURCES}]
+    with open("catalog.json", "w") as file:
+        file.write(json.dumps({"journals": journals, "sources": sources, "institutions": institutions}))
+
+
+def send(citations, size=0):
+    client = socket.socket(socket.AF_INET, socket.SOCK_DGRAM)
+    client.settimeout(30)
+    client.connect(("127.0.0.1", int(os.environ["PORT"])))
+    client.send(json.dumps({"institution": "U", "citations": citations}).ljust(size).encode())
+    return client
+
+
+def receive(client):
+    with client:
+        return json.loads(client.recv(MAX_DATAGRAM))
+
+
+def ask_about(journals, size=0):
+    reply = receive(send([{"journal": f"Journal {n}", "date": "2000"} for n in journals], size))
+    answers = [{"status": "available", "source": SOURCES[n % len(SOURCES)]} for n in journals]
+    assert reply == {"answers": answers}, reply
+
+
+def largest_datagram():
+    ask_about(range(MAX_CITATIONS), MAX_DATAGRAM)
+
+
+def thousand_ordinary_requests():
+    for first in range(1000):
+        ask_about([(first + n) % JOURNALS for n in range(10)])
+
+
+def vaguest_request():
+    reply = receive(send([{"journal": "Weekly"}] * MAX_CITATIONS))
+    assert reply == {"answers": [{"status": "needs_detail", "detail": "date"}] * MAX_CITATIONS}, reply
+
+
+def timed(step):
+    start = time.monotonic()
+    step()
+    print(f"{step.__name__}: {time.monotonic() - start:.3f} s")
+
+
+def main():
+    write_catalog()
+    address = f"127.0.0.1:{os.environ['PORT']}"
+    command = [os.environ["PROGRAM"], "--listen", address, "--catalog", "catalog.json"]
+    server = subprocess.Popen(command, stdout=subprocess.PIPE, text=True)
+
+    def start():
+        assert server.stdout.readline() == f"listening on {address}\n"
+
+    try:
+        for step in [start, largest_datagram, thousand_ordinary_requests, vaguest_request]:
+            timed(step)
+        server.terminate()
+        assert server.wait(10) == 0
+    finally:
+        server.kill()
+
+
+if __name__ == "__main__":
+    main()
