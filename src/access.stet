@@ -3,6 +3,8 @@ import time { Date }
 import ./holding { Offer, is_open }
 import ./issues { Issue }
 
+const last_day: Date = Date { year: 9999, month: 12, day: 31 }
+
 // A `rank` is a position among the offers, whose first is the most preferred.
 pub type Verdict =
   | available(rank: Size)
@@ -48,16 +50,12 @@ pub fn decide(offers: [Offer], candidates: [Issue], today: Date) -> Verdict {
     }
   }
 
-  openings = offers.map(offer => offer.opening_of_all(candidates))
-  if openings.find_where(opening => is_open(opening, today)) is some(rank) {
-    return :available(rank)
+  (rank, from) = soonest(offers, candidates, today) else {
+    return if serves_any(offers, candidates, last_day) { :undecided } else { :not_held }
   }
 
-  first_access = opening_of_any(offers, candidates) else return :not_held
-  if first_access <= today { return :undecided }
-
-  (rank, until) = soonest(openings) else return :undecided
-  :embargoed(rank, until)
+  if from == today { return :available(rank) }
+  if serves_any(offers, candidates, today) { :undecided } else { :embargoed(rank, from) }
 }
 
 // The offer at `rank` is the first that serves every issue on that day.
@@ -73,38 +71,41 @@ pub spec fn serves_none(offers: [Offer], candidates: [Issue], day: Date) -> Bool
   }
 }
 
-// Returns the first day on which any source serves any of the issues.
-fn opening_of_any(offers: [Offer], candidates: [Issue]) -> Date? {
-  claim every day: Date {
-    is_open(result, day) == not serves_none(offers, candidates, day)
-  }
+fn serves_any(offers: [Offer], candidates: [Issue], day: Date) -> Bool {
+  claim result == not serves_none(offers, candidates, day)
 
-  var earliest: Date? = none
-  for at, offer in offers {
-    invariant every day: Date {
-      is_open(earliest, day) == not serves_none(offers[..at], candidates, day)
-    }
-
-    earliest = holding.sooner(earliest, offer.opening_of_any(candidates))
-  }
-
-  earliest
+  offers.any(offer => candidates.any(issue => is_open(offer.opening(issue), day)))
 }
 
-// Returns the earliest opening, and the position of the first that's so early.
-fn soonest(openings: [Date?]) -> (Size, Date)? {
+// Returns the first day from today on when one offer serves every issue, with that day's preferred
+// offer.
+fn soonest(offers: [Offer], candidates: [Issue], today: Date) -> (Size, Date)? {
+  require not candidates.is_empty()
+  claim if result is some((rank, from)) {
+    today <= from and is_preferred(offers, rank, candidates, from)
+  }
+
+  claim every day: Date {
+    every offer in offers {
+      if offer.serves_all(candidates, day) { result?.1 == today or is_open(result?.1, day) }
+    }
+  }
+
   var best: (Size, Date)? = none
-  for rank, opening in openings {
-    invariant match best {
-      none => every done in 0..rank { openings[done] is none }
-      some((at, day)) => at < rank and openings[at] == day and every done in 0..rank {
-        if openings[done] is some(other) {
-          if done < at { day < other } else { day <= other }
-        }
+  for rank, offer in offers {
+    invariant if best is some((at, from)) {
+      today < from and is_preferred(offers, at, candidates, from)
+    }
+
+    invariant every day: Date {
+      every done in 0..rank {
+        if offers[done].serves_all(candidates, day) { is_open(best?.1, day) }
       }
     }
 
-    if opening is some(day) and not is_open(best?.1, day) { best = (rank, day) }
+    opening = offer.opening_of_all(candidates) else continue
+    if opening <= today { return (rank, today) }
+    if not is_open(best?.1, opening) { best = (rank, opening) }
   }
 
   best

@@ -17,7 +17,7 @@ pub spec fn Holding.serves(self, issue: Issue, day: Date) -> Bool {
 // An opening is the first day of access, or none if that never comes.
 pub fn is_open(opening: Date?, day: Date) -> Bool { opening is some(first) and first <= day }
 
-pub fn sooner(a: Date?, b: Date?) -> Date? {
+fn sooner(a: Date?, b: Date?) -> Date? {
   if b is some(day) and not is_open(a, day) { b } else { a }
 }
 
@@ -71,21 +71,4 @@ pub fn Offer.opening_of_all(self, candidates: [Issue]) -> Date? {
   }
 
   latest
-}
-
-pub fn Offer.opening_of_any(self, candidates: [Issue]) -> Date? {
-  claim every day: Date {
-    is_open(result, day) == any issue in candidates { @serves(issue, day) }
-  }
-
-  var earliest: Date? = none
-  for at, issue in candidates {
-    invariant every day: Date {
-      is_open(earliest, day) == any done in candidates[..at] { @serves(done, day) }
-    }
-
-    earliest = sooner(earliest, @opening(issue))
-  }
-
-  earliest
 }
