@@ -16,6 +16,7 @@ import ./protocol
 
 const max_datagram_size = 65_536
 const catalog_check_interval = 5s
+const lookup_timeout = 10s  // By then the client has given up.
 
 data Options is cli.Cli {
   listen: net.Address,  // where to listen for datagrams
@@ -62,7 +63,20 @@ fn next_datagram(socket: net.Socket) -> tasks.Next<Datagram> {
 
 fn handle_datagram(socket: net.Socket, datagram: Datagram) {
   known = LatestCatalog.get()
-  reply = protocol.respond(known.value, datagram.bytes, time.date(Clock.now())) else return
+  today = time.date(Clock.now())
+
+  // Vague citations of a long run can take a while, so a lookup pauses for other requests. Under
+  // overload it's dropped, as the network might have dropped it.
+  response = tasks.limit_waits(lookup_timeout, () => {
+    serving.yielding_in_own_task(
+      may_refuse: true,
+      () => protocol.respond(known.value, datagram.bytes, today),
+    )
+  }) catch stop {
+    return Log.line("dropped a request: {stop}")
+  }
+
+  reply = response else return
 
   // A lookup changes nothing, so a client whose reply is lost just asks again.
   _ = Udp.reply(socket, datagram.sender, reply)

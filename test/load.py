@@ -5,6 +5,7 @@ An optional argument is the number of ordinary journals, each of which has 100 i
 """
 import json
 import os
+import select
 import socket
 import subprocess
 import sys
@@ -78,6 +79,13 @@ def vaguest_request():
     assert reply == {"answers": [{"status": "needs_detail", "detail": "date"}] * MAX_CITATIONS}, reply
 
 
+def ordinary_request_passes_slow_ones():
+    slow = [send([{"journal": "Weekly"}] * MAX_CITATIONS) for _ in range(8)]
+    timed(largest_datagram)
+    answered, _, _ = select.select(slow, [], [], 0)
+    assert len(answered) < len(slow) / 2, "it waited its turn behind the slow requests"
+
+
 def timed(step):
     start = time.monotonic()
     step()
@@ -96,6 +104,7 @@ def main():
     try:
         for step in [start, largest_datagram, thousand_ordinary_requests, vaguest_request]:
             timed(step)
+        ordinary_request_passes_slow_ones()
         server.terminate()
         assert server.wait(10) == 0
     finally:
