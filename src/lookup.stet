@@ -33,6 +33,12 @@ pub fn answer(known: Catalog, asker: Institution, citation: Citation, today: Dat
     }
   }
 
+  // An issue is only called unknown if the citation could mean none that's listed.
+  claim if known.journals_named(citation.journal) is [only] {
+    (result is :unknown_issue)
+      == every issue in known.journals[only].issues { not citation.details.could_mean(issue) }
+  }
+
   journal = match known.journals_named(citation.journal) {
     [] => return :unknown_journal
     [only] => only
