@@ -14,3 +14,18 @@
 5. I get one answer for each citation, in the order that I sent them, even if some are malformed.
 6. I get the same answer whichever of a journal's titles or ISSNs I cite, unless another journal has that title too.
 7. I'm only asked for a detail that tells the possible issues apart.
+
+## Other rules
+- Today is the date in UTC, for every institution.
+- Names and titles match whatever their case and spacing, but accents and punctuation count. An ISSN's hyphen is optional.
+- A title that several journals have had is always answered by asking for the ISSN.
+- A citation whose details contradict each other is an unknown issue. We don't guess which one is wrong.
+- A detail that's null counts as unknown, and one that's blank is invalid.
+- Either number of a double issue finds it. An issue that has no number never fits a citation that has one.
+- Where an issue's date is vague, doubt counts against access: a range has to contain all of it, a gap need only touch it, and an embargo counts from its last day.
+- An issue that's listed ahead of its date is reported as embargoed until that date begins, even if its source has no embargo.
+- A range of volumes or issues follows the order in which the catalog lists them, and not their numbers.
+- Several holdings of one source count together. Two sources that each cover a part don't.
+- A catalog is refused if it has an unknown field or name, two issues that no detail tells apart, a gap with no issue in it, or a range that's backward or whose end could mean two places.
+- Walls that withhold the oldest issues (KBART's `R`) are refused.
+- A lookup that isn't finished in 10 s, or that arrives when too many are waiting, gets no reply.
