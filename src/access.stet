@@ -93,6 +93,7 @@ fn soonest(offers: [Offer], candidates: [Issue], today: Date) -> (Size, Date)? {
 
   var best: (Size, Date)? = none
   for rank, offer in offers {
+    // Only a strictly sooner offer replaces the best, so a tie goes to the preferred one.
     invariant if best is some((at, from)) {
       today < from and is_preferred(offers, at, candidates, from)
     }

@@ -7,11 +7,6 @@ pub data Period { first: Date, last: Date } where first <= last
 pub fn Period.overlaps(self, other: Period) -> Bool {
   claim result == any day: Date { @first <= day <= @last and other.first <= day <= other.last }
 
-  spec start = if @first < other.first { other.first } else { @first }
-  prove if @first <= other.last and other.first <= @last {
-    @first <= start <= @last and other.first <= start <= other.last
-  }
-
   @first <= other.last and other.first <= @last
 }
 
