@@ -36,7 +36,7 @@ The reply's `answers` are in the order of the citations.
 | `unknown_journal`, `unknown_issue` | The catalog lists nothing that fits | |
 | `invalid` | The citation is malformed | `reason` |
 
-A refused request gets an `error` in place of answers: `unknown_institution`, `too_many_citations`, `bad_request` with a `reason`, or `needs_padding`. That last keeps a forged request from flooding someone else. Add spaces until the request has `pad_to` bytes, and send it again. A datagram gets no reply unless it's a JSON object that has `citations` and repeats no field.
+A refused request gets an `error` in place of answers: `unknown_institution`, `too_many_citations`, `bad_request` with a `reason`, or `needs_padding`. That last keeps a forged request from flooding someone else. Add spaces until the request has `pad_to` bytes, and send it again. A datagram gets no reply unless it's a JSON object that has `citations`.
 
 ## The catalog
 It's one JSON file, and demo/catalog.json shows every part.

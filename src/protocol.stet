@@ -14,6 +14,9 @@ const max_amplification = 3
 
 type RequestId = Text where it.size <= 100
 
+// Just enough of a request to recognize it, and to address a refusal.
+data Envelope is Json { id: json.RawJson?, citations: json.RawJson }
+
 // Citations are decoded one at a time, so that a bad one doesn't spoil the others.
 data Request is Json { id: RequestId?, institution: Text, citations: List<json.RawJson> }
 data CitationJson is Json { journal: Text, details: format.Flat<Details> }
@@ -61,10 +64,9 @@ pub fn respond(known: Catalog, datagram: [u8], today: Date) -> Text? {
 }
 
 fn full_reply(known: Catalog, datagram: [u8], today: Date) -> Reply? {
-  message = json.parse(datagram) catch _ { return none }
-  if not message.at("citations").has_value() { return none }
-  request = message.root().decode<Request>() catch e {
-    id = if message.at("id").as_text() is some(text) { RequestId.of(text) } else { none }
+  envelope = json.decode<Envelope>(datagram) catch _ { return none }
+  request = json.decode<Request>(datagram) catch e {
+    id = if envelope.id is some(raw) { json.try_decode<RequestId>(raw.text()) } else { none }
     return Reply { id, error: :bad_request, reason: explain(e) }
   }
 
@@ -94,11 +96,12 @@ fn answer_citation(
   raw: json.RawJson,
   today: Date,
 ) -> AnswerJson {
-  CitationJson { journal, details } = raw.decode<CitationJson>() catch e {
+  cited = json.decode_strict<CitationJson>(raw.text(), ignores_unknown_names: true) catch e {
     return AnswerJson { status: :invalid, reason: explain(e) }
   }
 
-  answer_json(lookup.answer(known, asker, Citation { journal, details: details.value }, today))
+  citation = Citation { journal: cited.journal, details: cited.details.value }
+  answer_json(lookup.answer(known, asker, citation, today))
 }
 
 fn answer_json(answer: Answer) -> AnswerJson {

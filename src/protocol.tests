@@ -110,3 +110,14 @@ test "a short request for a long reply is told exactly how far to pad itself" {
 test "even the shortest request has room for a refusal" {
   expect reply(`{"citations":0}`) is some(text) and text.contains("needs_padding")
 }
+
+test "a repeated field spoils only its own citation" {
+  citations = [`{"journal":"Pond Life","date":"2023","date":"2026"}`, `{"journal":"Nowhere"}`]
+  answers = json.decode<Reply>(reply(request_for(citations)) else panic("no reply")).answers
+  expect answers?.map(answer => answer.status.name).join(" ") == "invalid unknown_journal"
+}
+
+test "an id that's too long is refused, and isn't repeated" {
+  expect reply(request_for([]).replace(`"q"`, json.quote("q".repeat(101)))) is some(text)
+    and text.starts_with(`{"error":"bad_request","reason":"id `)
+}
