@@ -26,6 +26,6 @@
 - An issue that's listed ahead of its date is reported as embargoed until that date begins, even if its source has no embargo.
 - A range of volumes or issues follows the order in which the catalog lists them, and not their numbers.
 - Several holdings of one source count together. Two sources that each cover a part don't.
-- A catalog is refused if it has an unknown field or name, two issues that no detail tells apart, a gap with no issue in it, or a range that's backward or whose end could mean two places.
+- A catalog is refused if it has an unknown field or name, two issues that no detail tells apart, a gap with no issue in it, or a range that's backward or whose end could mean two places. Only a date can end a range beyond the issues that are listed.
 - Walls that withhold the oldest issues (KBART's `R`) are refused.
 - A lookup that isn't finished in 10 s, or that arrives when too many are waiting, gets no reply.

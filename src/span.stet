@@ -71,9 +71,9 @@ fn extent(details: Details, run: [Issue]) -> Span fails SpanError {
 
 // This catches two neighboring volumes with the same number.
 fn repeats_a_number(named: [Issue]) -> Bool {
-  var seen = Set<Label>()
+  var seen = Set<(Label?, Label)>()
   for issue in named {
-    if issue.number is some(number) and not seen.add(number) { return true }
+    if issue.number is some(number) and not seen.add((issue.volume, number)) { return true }
   }
 
   false

@@ -39,3 +39,9 @@ test "a span can't run backward" {
   to = each(cite("2020-03"), cite("2020", "1", "1"))
   expect between(from, to, awkward_run()) fails :backward
 }
+
+test "a bound may be a range of volumes" {
+  run = run_of([("2020", "1", "1"), ("2021", "2", "1"), ("2022", "3", "1")])
+  expect between(cite("", "1-2"), cite("", "1-2"), run)
+    == Span { from: :position(0), to: :position(1) }
+}
