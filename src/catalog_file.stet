@@ -49,7 +49,7 @@ pub Mistake is Shown {
 
 pub fn parse(contents: [u8]) -> Catalog fails Mistake {
   file = json.decode_strict<CatalogEntry>(contents) catch e {
-    fail Mistake { place: e.path, reason: e.reason }
+    fail Mistake { place: if e.path.is_empty() { "the file" } else { e.path }, reason: e.reason }
   }
 
   var built = Catalog {}

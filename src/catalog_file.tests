@@ -89,3 +89,7 @@ test "sources and institutions have names of their own" {
   expect mistake_in_sources(source, `{"name":"U","sources":["S","T"]}`)
     == "institutions[0].sources[1]: names a source that isn't listed"
 }
+
+test "a syntax error is reported with its line" {
+  expect mistake_in("\{\nx") == "the file: must be JSON, but has a syntax error at line 2, column 1"
+}
