@@ -1,13 +1,12 @@
 // All that the server knows, arranged for lookups. catalog_file builds it.
 import ./holding { Holding, Offer }
-import ./issues { Issue }
+import ./journal { Journal }
 import ./names
 
 // A journal's position in the catalog. It stays the same through every renaming.
 pub type JournalId = Size
 pub type SourceId = Size
 
-pub data Journal { issues: List<Issue> }
 pub data Source { name: Text, holdings: Map<JournalId, List<Holding>> = Map() }
 pub data Institution { sources: List<SourceId> }  // The most preferred comes first.
 

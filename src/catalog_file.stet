@@ -1,11 +1,11 @@
 // Reads the operator's catalog. Anything doubtful refuses the whole file, since a guess could
 // promise access that a library doesn't have.
 import json { Json }
-import ./catalog { Catalog, Institution, Journal, JournalId, Source, SourceId }
-import ./detail { Detail }
+import ./catalog { Catalog, Institution, JournalId, Source, SourceId }
 import ./embargo { Embargo }
 import ./holding { Holding }
 import ./issues { Details, Issue }
+import ./journal { Journal }
 import ./label { Label }
 import ./names { Issn }
 import ./period { Period }
@@ -56,7 +56,7 @@ pub fn parse(contents: [u8]) -> Catalog fails Mistake {
   for id, entry in file.journals { add_names(edit built, id, entry) }
   for id, entry in file.journals {
     check_names(built, entry, "journals[{id}]")
-    built.journals.push(Journal { issues: read_issues(entry.issues, "journals[{id}].issues") })
+    built.journals.push(read_journal(entry.issues, "journals[{id}].issues"))
   }
 
   var source_ids = Map<Text, SourceId>()
@@ -102,36 +102,24 @@ fn check_names(built: Catalog, entry: JournalEntry, place: Str) {
   }
 }
 
-fn read_issues(entries: [IssueEntry], place: Str) -> List<Issue> {
-  var run = List<Issue>()
-  for position, entry in entries {
-    if run.last() is some(previous) and entry.date.last < previous.date.first {
-      fail Mistake { place: "{place}[{position}]", reason: "is older than the issue before it" }
-    }
+fn read_journal(entries: [IssueEntry], place: Str) -> Journal {
+  run = List.filled_by(entries.size, position => {
+    entry = entries[position]
+    Issue { position, date: entry.date, volume: entry.volume, number: entry.issue }
+  })
 
-    run.push(Issue { position, date: entry.date, volume: entry.volume, number: entry.issue })
-  }
-
-  if find_twins(run) is some((first, second)) {
-    fail Mistake { place: "{place}[{second}]", reason: "can't be told apart from issues[{first}]" }
-  }
-
-  run
-}
-
-// Returns the positions of two issues that no citation could choose between.
-fn find_twins(run: [Issue]) -> (Size, Size)? {
-  by_date = run.sorted_by(issue => issue.date.first)
-  for at, issue in by_date {
-    for other in by_date[at + 1..] {
-      if issue.date.last < other.date.first { break }
-      if not Detail.all.any(kind => kind.tells_apart(issue, other)) {
-        return (issue.position, other.position)
+  Journal(run) catch flaw {
+    fail match flaw {
+      :out_of_order(at, newer) => Mistake {
+        place: "{place}[{at}]",
+        reason: "is older than issues[{newer}]",
+      }
+      :twins(at, other) => Mistake {
+        place: "{place}[{at}]",
+        reason: "can't be told apart from issues[{other}]",
       }
     }
   }
-
-  none
 }
 
 fn read_source(built: Catalog, entry: SourceEntry, source_place: Str) -> Source {

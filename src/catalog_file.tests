@@ -32,8 +32,14 @@ fn mistake_in_issues(entries: Str) -> Text {
 
 test "issues are listed oldest first" {
   expect mistake_in_issues(`{"date":"2020-12"},{"date":"2020-11"}`)
-    == "journals[0].issues[1]: is older than the issue before it"
+    == "journals[0].issues[1]: is older than issues[0]"
   expect mistake_in_issues(`{"date":"2020-12"},{"date":"2020","issue":"Index"}`) == ""
+}
+
+test "a vague date doesn't hide two issues that are out of order" {
+  expect mistake_in_issues(
+    `{"date":"2021-06","volume":2},{"date":"2020/2021","volume":3},{"date":"2020-01","volume":1}`
+  ) == "journals[0].issues[2]: is older than issues[0]"
 }
 
 test "any two issues have to differ in some detail" {
