@@ -109,16 +109,7 @@ fn read_journal(entries: [IssueEntry], place: Str) -> Journal {
   })
 
   Journal(run) catch flaw {
-    fail match flaw {
-      :out_of_order(at, newer) => Mistake {
-        place: "{place}[{at}]",
-        reason: "is older than issues[{newer}]",
-      }
-      :twins(at, other) => Mistake {
-        place: "{place}[{at}]",
-        reason: "can't be told apart from issues[{other}]",
-      }
-    }
+    fail Mistake { place: "{place}[{flaw.position}]", reason: flaw.reason }
   }
 }
 

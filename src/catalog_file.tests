@@ -33,7 +33,7 @@ fn mistake_in_issues(entries: Str) -> Text {
 test "issues are listed oldest first" {
   expect mistake_in_issues(`{"date":"2020-12"},{"date":"2020-11"}`)
     == "journals[0].issues[1]: is older than issues[0]"
-  expect mistake_in_issues(`{"date":"2020-12"},{"date":"2020","issue":"Index"}`) == ""
+  expect mistake_in_issues(`{"date":"2020-12","issue":4},{"date":"2020","issue":"Index"}`) == ""
 }
 
 test "a vague date doesn't hide two issues that are out of order" {
@@ -46,7 +46,40 @@ test "any two issues have to differ in some detail" {
   first = `{"date":"2020","issue":"1-2"},{"date":"2020-06","issue":3},`
   expect mistake_in_issues(first + `{"date":"2020-09","issue":2}`)
     == "journals[0].issues[2]: can't be told apart from issues[0]"
-  expect mistake_in_issues(first + each(`{"date":"2021","issue":2}`, `{"date":"2020"}`)) == ""
+  expect mistake_in_issues(first + each(`{"date":"2021","issue":2}`, `{"date":"2021"}`)) == ""
+}
+
+test "an issue's own cover has to rule out every other issue" {
+  pair = each(
+    `{"date":"2020-03","volume":1,"issue":1},{"date":"2020-03","volume":1}`,
+    `{"date":"2020-03","volume":1},{"date":"2020-03","volume":1,"issue":1}`,
+    `{"date":"2020-03","volume":1,"issue":1},{"date":"2020-03","issue":1}`,
+    `{"date":"2020-12"},{"date":"2020","issue":"Index"}`,
+    `{"date":"2020","issue":"1-2"},{"date":"2020"}`,
+  )
+  expect mistake_in_issues(pair) == "journals[0].issues[1]: can't be told apart from issues[0]"
+}
+
+test "an issue may lack a number or a volume, if the rest of its cover will do" {
+  other = each(
+    `{"date":"2020-04","volume":1}`,
+    `{"date":"2020-03","volume":2}`,
+    `{"date":"2020-03","issue":"Special"}`,
+    `{"date":"2020","volume":"1-2","issue":"Index"}`,
+  )
+  expect mistake_in_issues(`{"date":"2020-03","volume":1,"issue":1},` + other) == ""
+}
+
+test "three issues are refused if each question would stump the reader of one" {
+  entries = [
+    `{"date":"2020-03","issue":1}`,
+    `{"date":"2020-12","volume":2}`,
+    `{"date":"2020","volume":1,"issue":"Index"}`,
+  ]
+  left_out = entries[each(0..3)]
+  expect mistake_in_issues(entries.filter(entry => entry != left_out).join(",")) == ""
+  expect mistake_in_issues(entries.join(","))
+    == "journals[0].issues[2]: can't be told apart from both issues[0] and issues[1] by any one detail"
 }
 
 fn mistake_in_sources(sources: Str, institutions: Str = "") -> Text {

@@ -2,7 +2,7 @@
 import time { Date }
 import ./access
 import ./holding { Offer }
-import ./issues { Details, Issue }
+import ./issues { Details, Issue, agrees }
 import ./label { Label }
 
 // Of two details that help equally, we ask for the one that's listed first.
@@ -17,6 +17,35 @@ fn Detail.of(self, issue: Issue) -> Details {
   }
 }
 
+// Returns whether a reader who means one issue, and gives this detail of it, can't mean the other.
+// A reader whose issue lacks the detail has nothing to give, and so rules out nothing.
+pub fn Detail.rules_out(self, meant: Issue, other: Issue) -> Bool {
+  claim result == not @of(meant).could_mean(other)
+
+  match self {
+    :volume => not agrees(meant.volume, other.volume)
+    :issue => not agrees(meant.number, other.number)
+    :date => not meant.date.overlaps(other.date)
+  }
+}
+
+// Whichever detail we asked for, the reader of one of these issues couldn't rule out the others.
+// The usual case has just two, such as an unnumbered issue with another's date and volume.
+pub fn is_dead_end(a: Issue, b: Issue, c: Issue) -> Bool {
+  not (a.position == b.position == c.position)
+    and not (Detail.date.rules_out(a, b) or Detail.date.rules_out(a, c))
+    and not (Detail.volume.rules_out(b, a) or Detail.volume.rules_out(b, c))
+    and not (Detail.issue.rules_out(c, a) or Detail.issue.rules_out(c, b))
+}
+
+pub spec fn has_no_dead_end(run: [Issue]) -> Bool {
+  every a in run {
+    every b in run {
+      every c in run { not is_dead_end(a, b, c) }
+    }
+  }
+}
+
 fn are_apart(a: Details, b: Details) -> Bool {
   (a.date is some(first) and b.date is some(second) and not first.overlaps(second))
     or labels_differ(a.volume, b.volume)
@@ -27,7 +56,7 @@ fn labels_differ(a: Label?, b: Label?) -> Bool {
   if a is some(first) and b is some(second) { not first.overlaps(second) } else { a != b }
 }
 
-pub fn Detail.tells_apart(self, a: Issue, b: Issue) -> Bool { are_apart(@of(a), @of(b)) }
+fn Detail.tells_apart(self, a: Issue, b: Issue) -> Bool { are_apart(@of(a), @of(b)) }
 
 fn Detail.narrows(self, candidates: [Issue]) -> Bool {
   claim result == any a in candidates {

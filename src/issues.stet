@@ -17,7 +17,7 @@ pub fn Details.could_mean(self, issue: Issue) -> Bool {
 
 // An issue with no number doesn't agree with a cited one. Otherwise an unnumbered supplement would
 // stand in for any issue that the catalog lacks.
-fn agrees(cited: Label?, printed: Label?) -> Bool {
+pub fn agrees(cited: Label?, printed: Label?) -> Bool {
   wanted = cited else return true
   printed is some(label) and label.overlaps(wanted)
 }

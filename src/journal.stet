@@ -1,10 +1,11 @@
 // A journal's whole run of issues, checked for what lookups rely on.
-import ./detail { Detail }
+import ./detail { Detail, has_no_dead_end, is_dead_end }
 import ./issues { Issue }
 
 pub type Journal { pub readonly issues: List<Issue> }
   claim is_numbered(@issues)
   claim is_oldest_first(@issues)
+  claim has_no_dead_end(@issues)
 
 pub spec fn is_numbered(run: [Issue]) -> Bool {
   every at, issue in run { issue.position == at }
@@ -17,15 +18,19 @@ pub spec fn is_oldest_first(run: [Issue]) -> Bool {
   }
 }
 
-// Each number is an issue's position.
-pub type Flaw = out_of_order(issue: Size, newer: Size) | twins(issue: Size, other: Size)
+// `position` is that of the issue to mend.
+pub data Flaw { position: Size, reason: LogLine }
 
 pub fn Journal.new(take run: List<Issue>) -> Journal fails Flaw {
   proved require is_numbered(run)
+  claim succeeds == (is_oldest_first(old run) and has_no_dead_end(old run))
   claim if succeeds { result.issues == old run }
 
-  if find_out_of_order(run) is some((issue, newer)) { fail :out_of_order(issue, newer) }
-  if find_twins(run) is some((other, issue)) { fail :twins(issue, other) }
+  if find_out_of_order(run) is some((position, newer)) {
+    fail Flaw { position, reason: "is older than issues[{newer}]" }
+  }
+
+  if find_dead_end(run) is some((a, b, c)) { fail describe_dead_end(a, b, c) }
   Journal { issues: run }
 }
 
@@ -47,17 +52,84 @@ fn find_out_of_order(run: [Issue]) -> (Size, Size)? {
   none
 }
 
-// Returns the positions of two issues that no citation could choose between.
-fn find_twins(run: [Issue]) -> (Size, Size)? {
+// Returns the positions of a dead end's issues. Two of them may be the same.
+fn find_dead_end(run: [Issue]) -> (Size, Size, Size)? {
+  claim (result is none) == has_no_dead_end(run)
+
   by_date = run.sorted_by(issue => issue.date.first)
-  for at, issue in by_date {
-    for other in by_date[at + 1..] {
-      if issue.date.last < other.date.first { break }
-      if not Detail.all.any(kind => kind.tells_apart(issue, other)) {
-        return (issue.position, other.position)
+  prove every issue in run { by_date.has(issue) }
+  prove every issue in by_date { run.has(issue) }
+  prove has_no_dead_end(by_date) == has_no_dead_end(run)
+  sweep_for_dead_end(by_date)
+}
+
+fn sweep_for_dead_end(by_date: [Issue]) -> (Size, Size, Size)? {
+  proved require every j in 0..by_date.size {
+    every i in 0..j { by_date[i].date.first <= by_date[j].date.first }
+  }
+
+  claim (result is none) == has_no_dead_end(by_date)
+
+  var start = 0
+  for at, dated in by_date {
+    invariant every a in by_date[..at] {
+      every b in by_date {
+        every c in by_date { not is_dead_end(a, b, c) }
       }
+    }
+
+    invariant 0 <= start <= at
+    invariant every ended in by_date[..start] {
+      every later in by_date[at..] { ended.date.last < later.date.first }
+    }
+
+    // The other two overlap this one's date, so they lie from `start` to `end`.
+    while by_date[start].date.last < dated.date.first {
+      invariant 0 <= start <= at
+      invariant every ended in by_date[..start] { ended.date.last < dated.date.first }
+
+      start += 1
+    }
+
+    var end = at + 1
+    while end < by_date.size and by_date[end].date.first <= dated.date.last { end += 1 }
+    prove every i, other in by_date {
+      if dated.date.overlaps(other.date) { start <= i < end }
+    }
+
+    if dead_end_among(by_date[start..end], dated) is some(found) { return found }
+    prove every b in by_date {
+      every c in by_date { not is_dead_end(dated, b, c) }
     }
   }
 
   none
+}
+
+fn dead_end_among(nearby: [Issue], dated: Issue) -> (Size, Size, Size)? {
+  claim (result is none) == every b in nearby {
+    every c in nearby { not is_dead_end(dated, b, c) }
+  }
+
+  same_number = nearby.filter(other => not Detail.issue.rules_out(other, dated))
+  for b in nearby {
+    if Detail.volume.rules_out(b, dated) { continue }
+    for c in same_number {
+      if is_dead_end(dated, b, c) { return (dated.position, b.position, c.position) }
+    }
+  }
+
+  none
+}
+
+fn describe_dead_end(a: Size, b: Size, c: Size) -> Flaw {
+  [first, middle, last] = [a, b, c].sorted() else panic("sorting keeps all three")
+  Flaw {
+    position: last,
+    reason: if first < middle < last {
+      "can't be told apart from both issues[{first}] and issues[{middle}] by any one detail"
+    } else {
+      "can't be told apart from issues[{first}]"
+    },
+  }
 }
