@@ -3,7 +3,6 @@ import time { Date }
 import ./access
 import ./holding { Offer }
 import ./issues { Details, Issue, agrees }
-import ./label { Label }
 
 // Of two details that help equally, we ask for the one that's listed first.
 pub type Detail = volume | issue | date
@@ -46,26 +45,19 @@ pub spec fn has_no_dead_end(run: [Issue]) -> Bool {
   }
 }
 
-fn are_apart(a: Details, b: Details) -> Bool {
-  (a.date is some(first) and b.date is some(second) and not first.overlaps(second))
-    or labels_differ(a.volume, b.volume)
-    or labels_differ(a.issue, b.issue)
+// Whichever of the issues is meant, its reader can give this detail, and that rules out another.
+pub spec fn Detail.helps(self, candidates: [Issue]) -> Bool {
+  every meant in candidates {
+    any other in candidates { @rules_out(meant, other) }
+  }
 }
-
-fn labels_differ(a: Label?, b: Label?) -> Bool {
-  if a is some(first) and b is some(second) { not first.overlaps(second) } else { a != b }
-}
-
-fn Detail.tells_apart(self, a: Issue, b: Issue) -> Bool { are_apart(@of(a), @of(b)) }
 
 fn Detail.narrows(self, candidates: [Issue]) -> Bool {
-  claim result == any a in candidates {
-    any b in candidates { @tells_apart(a, b) }
-  }
+  claim result == @helps(candidates)
 
-  // Thousands of issues may have one value, so only distinct values are compared.
+  // Thousands of issues may have one value, so only distinct values are tried.
   values = Set.of(candidates.map(issue => @of(issue)))
-  values.any(a => values.any(b => are_apart(a, b)))
+  values.all(value => candidates.any(other => not value.could_mean(other)))
 }
 
 // Counts the issues whose citations would still be undecided if they had this detail.
@@ -78,12 +70,11 @@ fn Detail.leaves_undecided(self, offers: [Offer], candidates: [Issue], today: Da
   count
 }
 
-// Returns the detail that's likeliest to settle the answer, or none if the issues are all alike.
+// Of the details that help every reader, returns the likeliest to settle the answer.
 pub fn most_useful(offers: [Offer], candidates: [Issue], today: Date) -> Detail? {
-  claim if result is some(detail) {
-    any a in candidates {
-      any b in candidates { detail.tells_apart(a, b) }
-    }
+  claim if result is some(detail) { detail.helps(candidates) }
+  claim if result is none {
+    every detail in Detail.all { not detail.helps(candidates) }
   }
 
   useful = Detail.all.filter(detail => detail.narrows(candidates))

@@ -29,3 +29,15 @@ test "a detail that settles it is preferred to ones that only narrow it" {
 test "nothing is asked for if nothing would help" {
   expect asked_for(1, [("2020", "1", "1-2"), ("2020-09", "1", "2")]) is none
 }
+
+test "a detail that one of the issues lacks isn't asked for" {
+  expect asked_for(1, [("2020-03", "1", "1"), ("2020-06", "1", "")]) == :date
+  expect asked_for(1, [("2020-03", "1", "1"), ("2020-06", "", "2")]) == :issue
+}
+
+test "a detail isn't asked for if one issue's would still fit them all" {
+  expect asked_for(1, [("2020-03", "1", "1-2"), ("2020-06", "1", "1"), ("2020-09", "1", "2")])
+    == :date
+  expect asked_for(1, [("2020-03", "1", "1"), ("2020-09", "2", "1"), ("2020", "1", "Index")])
+    == :volume
+}

@@ -53,9 +53,8 @@ pub fn answer(known: Catalog, asker: Institution, citation: Citation, today: Dat
     :available(rank) => :available(offers[rank].source)
     :embargoed(rank, until) => :embargoed(offers[rank].source, until)
     :not_held => :not_held
-    :undecided => :needs(
-      detail.most_useful(offers, candidates, today) else panic("a catalog's issues all differ")
-    )
+    :undecided =>
+      :needs(detail.most_useful(offers, candidates, today) else panic("a journal has no dead end"))
   }
 }
 
