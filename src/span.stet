@@ -1,7 +1,6 @@
 // A stretch of a journal's run, such as a subscription's range or a gap in it.
 import time { Date }
-import ./issues { Details, Issue }
-import ./label { Label }
+import ./issues { Details, Issue, agrees }
 
 // A span includes its bounds. A volume or an issue becomes a position, since its number may be used
 // again after a renaming, and its name has no order.
@@ -65,16 +64,21 @@ fn extent(details: Details, run: [Issue]) -> Span fails SpanError {
   named = details.candidates(run)
   first = named.first()?.position else fail :no_such_issue
   last = named[named.size - 1].position
-  if last - first + 1 != named.size or repeats_a_number(named) { fail :ambiguous }
+  if last - first + 1 != named.size or repeats_a_number(details, named) { fail :ambiguous }
   Span { from: :position(first), to: :position(last) }
 }
 
-// This catches two neighboring volumes with the same number.
-fn repeats_a_number(named: [Issue]) -> Bool {
-  var seen = Set<(Label?, Label)>()
-  for issue in named {
-    if issue.number is some(number) and not seen.add((issue.volume, number)) { return true }
-  }
+// This catches neighbors that are numbered alike, as where a journal started again. Only a bound
+// that names several volumes may take in the same number from each.
+fn repeats_a_number(bound: Details, named: [Issue]) -> Bool {
+  volumes = named.group_by(issue => if bound.volume is none { none } else { issue.volume })
+  volumes.any((volume, these) => {
+    volumes.any((other, those) => agrees(volume, other) and share_a_number(these, those))
+  })
+}
 
-  false
+fn share_a_number(these: [Issue], those: [Issue]) -> Bool {
+  these.any(a => {
+    a.number is not none and those.any(b => a.position != b.position and agrees(a.number, b.number))
+  })
 }

@@ -34,6 +34,14 @@ test "a bound has to name one place in the run" {
   expect between(cite(""), cite("", "1"), relaunched) fails :ambiguous
 }
 
+test "a bound can't mean two neighbors that share a number, however it's printed" {
+  doubled = run_of([("2020", each("1", "1-2"), each("1", "1-2")), ("2021", "1", "1")])
+  expect between(cite("", "1", each("", "1")), cite(""), doubled) fails :ambiguous
+
+  annual = run_of([("2020", "1", "1"), ("2021", "2", "1")])
+  expect between(cite("", "", "1"), cite(""), annual) fails :ambiguous
+}
+
 test "a span can't run backward" {
   from = each(cite("2021"), cite("", "2"))
   to = each(cite("2020-03"), cite("2020", "1", "1"))
