@@ -29,7 +29,7 @@ pub Issn is FromText {
 }
 
 // Returns the same key for texts that differ only in case or spacing.
-pub fn text_key(text: Str) -> Text { unicode.name_key(text).words().list().join(" ") }
+pub fn text_key(text: Str) -> Text { unicode.words(unicode.name_key(text)).join(" ") }
 
 // Returns the key that a title or an ISSN is looked up by.
 pub fn journal_key(name: Str) -> Text {

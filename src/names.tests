@@ -10,3 +10,7 @@ test "a title's case and spacing don't count, but its accents do" {
   expect journal_key("  ÉTUDES   Rurales ") == journal_key("études rurales")
   expect journal_key("Etudes rurales") != journal_key("Études rurales")
 }
+
+test "a no-break space, as in a title that's copied from a web page, is spacing too" {
+  expect journal_key("Pond" + each("\u{a0}", " \u{2009}", "\u{3000}", "\t") + "Life") == "pond life"
+}
