@@ -1,7 +1,7 @@
 // Draws the model's values. They come from a few years and numbers, so that they often collide.
 import random { Rng }
 import time { Date }
-import ./model { Cover, Stamp, Tag }
+import ./model { Cover, Deal, Stamp, Stretch, Tag, Wall }
 
 fn one_of<T: Copy>(edit rng: Rng, items: [T]) -> T { items[rng.below(items.size)] }
 
@@ -66,4 +66,67 @@ pub fn any_run(edit rng: Rng, size: Size) -> List<Cover> {
   }
 
   run
+}
+
+pub fn sound_run(edit rng: Rng) -> List<Cover> {
+  size = rng.between(1, 6)
+  loop {
+    run = any_run(edit rng, size)
+    if model.is_sound_run(run) { return run }
+  }
+}
+
+// Returns some of what's on a cover. The date may be vaguer or more exact than the cover's, and a
+// double number may be cut to a single one.
+pub fn glimpse(edit rng: Rng, cover: Cover) -> Cover {
+  start = cover.stamp().first
+  nearby = stamp(edit rng, (start.year - 2020) * 12 + start.month - 1)
+  Cover {
+    date: one_of(edit rng, [none, none, cover.date, nearby]),
+    volume: glimpse_of_tag(edit rng, cover.volume),
+    issue: glimpse_of_tag(edit rng, cover.issue),
+  }
+}
+
+fn glimpse_of_tag(edit rng: Rng, printed: Tag?) -> Tag? {
+  whole = try printed
+  part = one_of(edit rng, whole.parts)
+  one_of(edit rng, [none, none, whole, Tag { text: part, parts: [part] }])
+}
+
+// Usually returns part of a listed issue's cover, and otherwise details that may fit nothing.
+pub fn details(edit rng: Rng, run: [Cover]) -> Cover {
+  if rng.below(6) > 0 { return glimpse(edit rng, one_of(edit rng, run)) }
+  month = rng.below(60)
+  (volume, number) = (rng.between(1, 3), rng.between(1, 3))
+  glimpse(edit rng, Cover {
+    date: stamp(edit rng, month),
+    volume: tag(edit rng, volume),
+    issue: tag(edit rng, number),
+  })
+}
+
+fn end(edit rng: Rng, run: [Cover]) -> Cover {
+  if rng.below(2) == 0 { Cover {} } else { details(edit rng, run) }
+}
+
+fn wall(edit rng: Rng) -> Wall? {
+  match rng.below(5) {
+    0 => Wall { length: one_of(edit rng, [0, 1, 30, 365, 366]), unit: "D" }
+    1 => Wall { length: rng.below(19), unit: "M" }
+    2 => Wall { length: rng.below(3), unit: "Y" }
+    else => none
+  }
+}
+
+// Returns a holding that may be unsound.
+pub fn any_deal(edit rng: Rng, serial: Size, journal: Str, run: [Cover]) -> Deal {
+  var missing = List<Cover>(), gaps = List<Stretch>()
+  while rng.below(4) == 0 { missing.push(details(edit rng, run)) }
+  while rng.below(4) == 0 {
+    gaps.push(Stretch { from: details(edit rng, run), to: details(edit rng, run) })
+  }
+
+  range = Stretch { from: end(edit rng, run), to: end(edit rng, run) }
+  Deal { serial, journal, range, missing, gaps, wall: wall(edit rng) }
 }

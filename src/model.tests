@@ -28,7 +28,7 @@ fn tag_fits(cited: Tag?, printed: Tag?) -> Bool {
   printed is some(tag) and tag.parts.any(part => wanted.parts.has(part))
 }
 
-fn Cover.stamp(self) -> read Stamp { @date else panic("an issue has a date") }
+pub fn Cover.stamp(self) -> read Stamp { @date else panic("an issue has a date") }
 
 fn Cover.fits(self, printed: Cover) -> Bool {
   (first, last) = (printed.stamp().first, printed.stamp().last)
@@ -53,6 +53,78 @@ pub fn is_sound_run(run: [Cover]) -> Bool {
   choices.all(choice => choice.size < 2 or questions.any(question => is_fair(question, choice)))
 }
 
+pub data Stretch { from: Cover, to: Cover }
+pub data Wall { length: Int, unit: Text }
+
+// `journal` is the name by which the catalog refers to the journal at `serial`.
+pub data Deal {
+  serial: Size,
+  journal: Text,
+  range: Stretch,
+  missing: List<Cover>,
+  gaps: List<Stretch>,
+  wall: Wall?,
+}
+
+fn Cover.names_issues(self) -> Bool { @volume is not none or @issue is not none }
+
+// `day` is a day of the issue at `at`.
+fn Stretch.has(self, run: [Cover], at: Size, day: Date) -> Bool {
+  @has_begun(run, at, day) and @has_not_ended(run, at, day)
+}
+
+fn Stretch.has_begun(self, run: [Cover], at: Size, day: Date) -> Bool {
+  if @from.names_issues() { return run[..at + 1].any(cover => @from.fits(cover)) }
+  not (@from.date is some(date) and day < date.first)
+}
+
+fn Stretch.has_not_ended(self, run: [Cover], at: Size, day: Date) -> Bool {
+  if @to.names_issues() { return run[at..].any(cover => @to.fits(cover)) }
+  not (@to.date is some(date) and date.last < day)
+}
+
+fn Stretch.touches(self, run: [Cover], at: Size) -> Bool {
+  date = run[at].stamp()
+  date.first.through(date.last).any(day => @has(run, at, day))
+}
+
+fn Deal.lost(self) -> List<Stretch> {
+  @gaps + @missing.map(cover => Stretch { from: cover, to: cover })
+}
+
+// An end that names issues has to name some, all together, and no number twice.
+fn Cover.is_one_place(self, run: [Cover]) -> Bool {
+  if not @names_issues() { return true }
+  first = run.find_where(cover => @fits(cover)) else return false
+  last = run.find_last_where(cover => @fits(cover)) else return false
+  named = run[first..last + 1]
+  named.all(cover => @fits(cover)) and every at, a in named {
+    named[..at].all(b => {
+      a.issue is none
+        or not tag_fits(a.issue, b.issue)
+        or (@volume is not none and not tag_fits(a.volume, b.volume))
+    })
+  }
+}
+
+fn Stretch.is_sound(self, run: [Cover]) -> Bool {
+  if not (@from.is_one_place(run) and @to.is_one_place(run)) { return false }
+  if @from.names_issues() {
+    return @touches(run, run.find_where(cover => @from.fits(cover)) else 0)
+  }
+
+  if @to.names_issues() {
+    return @touches(run, run.find_last_where(cover => @to.fits(cover)) else 0)
+  }
+
+  not (@from.date is some(start) and @to.date is some(end) and end.last < start.first)
+}
+
+pub fn Deal.is_sound(self, run: [Cover]) -> Bool {
+  @range.is_sound(run)
+    and @lost().all(gap => gap.is_sound(run) and any at in 0..run.size { gap.touches(run, at) })
+}
+
 fn object(members: [Text]) -> Text { `{` + members.join(",") + `}` }
 fn member(name: Str, value: Str) -> Text { "\"{name}\":{value}" }
 fn array(items: [Text]) -> Text { "[{items.join(",")}]" }
@@ -72,6 +144,27 @@ fn Cover.members(self) -> List<Text> {
 
 fn Cover.written(self) -> Text { object(@members()) }
 
+fn Stretch.written(self) -> Text {
+  object([member("from", @from.written()), member("to", @to.written())])
+}
+
+// An open end is left out.
+fn Deal.written(self) -> Text {
+  var members: List<Text> = [
+    member("journal", json.quote(@journal)),
+    member("missing", array(@missing.map(cover => cover.written()))),
+    member("gaps", array(@gaps.map(gap => gap.written()))),
+  ]
+
+  if @range.from != Cover {} { members.push(member("from", @range.from.written())) }
+  if @range.to != Cover {} { members.push(member("to", @range.to.written())) }
+  if @wall is some(wall) {
+    members.push(member("embargo", "\"P{wall.length}{wall.unit}\""))
+  }
+
+  object(members)
+}
+
 pub data Serial { titles: List<Text>, issn: Text, run: List<Cover> }
 
 fn Serial.written(self) -> Text {
@@ -82,8 +175,18 @@ fn Serial.written(self) -> Text {
   ])
 }
 
-pub data World { serials: List<Serial> }
+pub data Vendor { name: Text, deals: List<Deal> }
+
+fn Vendor.written(self) -> Text {
+  holdings = @deals.map(deal => deal.written())
+  object([member("name", json.quote(@name)), member("holdings", array(holdings))])
+}
+
+pub data World { serials: List<Serial>, vendors: List<Vendor> = [] }
 
 pub fn World.file(self) -> Text {
-  object([member("journals", array(@serials.map(serial => serial.written())))])
+  object([
+    member("journals", array(@serials.map(serial => serial.written()))),
+    member("sources", array(@vendors.map(vendor => vendor.written()))),
+  ])
 }
