@@ -1,8 +1,12 @@
 // Compares the server with the model, on drawn catalogs and citations.
+import json { Json }
 import random
+import time { Date }
+import ./catalog { Catalog }
 import ./catalog_file
 import ./draw
-import ./model { Serial, Vendor, World }
+import ./model { Library, Outcome, Reference, Serial, Vendor, World }
+import ./protocol
 
 // The file is on both sides so that a failure shows it.
 fn expect_accepted(world: World, is_sound: Bool) {
@@ -30,5 +34,100 @@ test "a holding is accepted just if each end is one place, and each gap has an i
     }
 
     expect_accepted(world, deal.is_sound(run))
+  }
+}
+
+data Answers is Json { answers: List<Outcome> }
+
+// Sends one request, and returns its answers once the model has agreed with each.
+fn ask(
+  world: World,
+  known: Catalog,
+  library: Library,
+  citations: [Reference],
+  today: Date,
+) -> List<Outcome> {
+  request = library.request(citations)
+  reply = protocol.respond(known, request, today) else panic("no reply to {request}")
+  given = json.decode_strict<Answers>(reply).answers
+  expect given.size == citations.size
+  for at, cited in citations {
+    right = world.right_answers(library, cited, today)
+    if not right.has(given[at]) {
+      panic("on {today}, answer {at} of {reply} isn't in {right}\n{request}\n{world.file()}")
+    }
+  }
+
+  given
+}
+
+// Returns the answers that were compared.
+fn compare_lookups(seed: u64) -> List<Outcome> {
+  var rng = random.new(seed), compared = List<Outcome>()
+  world = draw.world(edit rng)
+  known = catalog_file.parse(world.file())
+  var citations = List<Reference>()
+  for _ in 0..8 {
+    citations.push(draw.reference(edit rng, draw.one_of(edit rng, world.serials)))
+  }
+
+  for library in world.libraries {
+    given = ask(world, known, library, citations, draw.today(edit rng))
+    compared.extend(given)
+
+    // A drawn day is seldom the very one on which an embargo lifts.
+    for at, outcome in given {
+      lifts = outcome.available_on else continue
+      cited = citations[at..at + 1]
+      expect ask(world, known, library, cited, draw.shifted(lifts, -1))[0].status != "available"
+      expect ask(world, known, library, cited, lifts)[0].source == outcome.source
+    }
+  }
+
+  compared
+}
+
+test "whole requests get the model's answers, in order" (seed: u64) { _ = compare_lookups(seed) }
+
+test "the drawn requests reach every kind of answer" {
+  var kinds = Set<Text>()
+  for seed in 0..50 {
+    for outcome in compare_lookups(u64(seed)) { kinds.add(outcome.detail else outcome.status) }
+  }
+
+  expect kinds.keys().sorted().join(" ")
+    == "available date embargoed issn issue not_held unknown_issue unknown_journal volume"
+}
+
+test "a reader who gives each detail that's asked for gets an answer" (seed: u64) {
+  var rng = random.new(seed)
+  world = draw.world(edit rng)
+  known = catalog_file.parse(world.file())
+  library = draw.one_of(edit rng, world.libraries)
+  serial = draw.one_of(edit rng, world.serials)
+  today = draw.today(edit rng)
+  for meant in serial.run {
+    title = draw.one_of(edit rng, serial.titles)
+    var cited = Reference {
+      journal: title,
+      spelling: title,
+      details: draw.glimpse(edit rng, meant),
+    }
+
+    var asked = Set<Text>()
+    loop {
+      outcome = ask(world, known, library, [cited], today)[0]
+      question = outcome.detail else {
+        expect ["available", "embargoed", "not_held"].has(outcome.status)
+        break
+      }
+
+      expect asked.add(question)
+      cited = if question == "issn" {
+        Reference { ..cited, journal: serial.issn, spelling: serial.issn }
+      } else {
+        Reference { ..cited, details: cited.details.adding(question, meant) }
+      }
+    }
   }
 }

@@ -1,16 +1,18 @@
 // Draws the model's values. They come from a few years and numbers, so that they often collide.
 import random { Rng }
 import time { Date }
-import ./model { Cover, Deal, Stamp, Stretch, Tag, Wall }
+import ./model { Cover, Deal, Library, Reference, Serial, Stamp, Stretch, Tag, Vendor, Wall, World }
 
-fn one_of<T: Copy>(edit rng: Rng, items: [T]) -> T { items[rng.below(items.size)] }
+const shared_title = "Notes"  // Both journals have had it.
+
+pub fn one_of<T: Copy>(edit rng: Rng, items: [T]) -> T { items[rng.below(items.size)] }
 
 // Months are counted from January 2020.
 fn first_day(month: Int) -> Date {
   Date.of(2020 + month / 12, 1 + month % 12, 1) else panic("every month has a first day")
 }
 
-fn shifted(day: Date, days: Int) -> Date {
+pub fn shifted(day: Date, days: Int) -> Date {
   day.plus_days(days) else panic("that's far from the calendar's ends")
 }
 
@@ -79,10 +81,11 @@ pub fn sound_run(edit rng: Rng) -> List<Cover> {
 // Returns some of what's on a cover. The date may be vaguer or more exact than the cover's, and a
 // double number may be cut to a single one.
 pub fn glimpse(edit rng: Rng, cover: Cover) -> Cover {
-  start = cover.stamp().first
-  nearby = stamp(edit rng, (start.year - 2020) * 12 + start.month - 1)
+  printed = cover.stamp()
+  nearby = stamp(edit rng, (printed.first.year - 2020) * 12 + printed.first.month - 1)
+  overlaps = nearby.first <= printed.last and printed.first <= nearby.last
   Cover {
-    date: one_of(edit rng, [none, none, cover.date, nearby]),
+    date: one_of(edit rng, [none, none, printed, if overlaps { nearby } else { printed }]),
     volume: glimpse_of_tag(edit rng, cover.volume),
     issue: glimpse_of_tag(edit rng, cover.issue),
   }
@@ -95,7 +98,7 @@ fn glimpse_of_tag(edit rng: Rng, printed: Tag?) -> Tag? {
 }
 
 // Usually returns part of a listed issue's cover, and otherwise details that may fit nothing.
-pub fn details(edit rng: Rng, run: [Cover]) -> Cover {
+fn details(edit rng: Rng, run: [Cover]) -> Cover {
   if rng.below(6) > 0 { return glimpse(edit rng, one_of(edit rng, run)) }
   month = rng.below(60)
   (volume, number) = (rng.between(1, 3), rng.between(1, 3))
@@ -130,3 +133,65 @@ pub fn any_deal(edit rng: Rng, serial: Size, journal: Str, run: [Cover]) -> Deal
   range = Stretch { from: end(edit rng, run), to: end(edit rng, run) }
   Deal { serial, journal, range, missing, gaps, wall: wall(edit rng) }
 }
+
+fn sound_deal(edit rng: Rng, serials: [Serial]) -> Deal {
+  at = rng.below(serials.size)
+  serial = serials[at]
+  name = one_of(edit rng, serial.titles.filter(title => title != shared_title) + [serial.issn])
+  loop {
+    deal = any_deal(edit rng, at, respelled(edit rng, name), serial.run)
+    if deal.is_sound(serial.run) { return deal }
+  }
+}
+
+fn respelled(edit rng: Rng, name: Str) -> Text {
+  match rng.below(3) {
+    0 => name.lower_ascii().replace("-", "")
+    1 => " " + name.upper_ascii().replace(" ", "  ")
+    else => name
+  }
+}
+
+// Returns a sound catalog. Each library has some of the vendors, in an order of its own.
+pub fn world(edit rng: Rng) -> World {
+  serials: List<Serial> = [
+    Serial {
+      titles: ["Old Name", "New Name", shared_title],
+      issn: "1234-5679",
+      run: sound_run(edit rng),
+    },
+    Serial { titles: ["Other", shared_title], issn: "2434-561X", run: sound_run(edit rng) },
+  ]
+
+  var vendors = List<Vendor>()
+  for number in 0..4 {
+    var deals = List<Deal>()
+    for _ in 0..rng.below(5) { deals.push(sound_deal(edit rng, serials)) }
+    vendors.push(Vendor { name: "Source {number}", deals })
+  }
+
+  var libraries = List<Library>()
+  for name in ["North", "South"] {
+    var chosen = vendors.filter(_ => rng.below(3) > 0)
+    rng.shuffle(edit chosen)
+    libraries.push(Library { name, vendors: chosen })
+  }
+
+  World { serials, vendors, libraries }
+}
+
+pub fn reference(edit rng: Rng, serial: Serial) -> Reference {
+  journal = if rng.below(20) == 0 {
+    "Unlisted"
+  } else {
+    one_of(edit rng, serial.titles + [serial.issn])
+  }
+
+  Reference {
+    journal,
+    spelling: respelled(edit rng, journal),
+    details: details(edit rng, serial.run),
+  }
+}
+
+pub fn today(edit rng: Rng) -> Date { shifted(first_day(0), rng.between(-30, 1500)) }

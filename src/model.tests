@@ -1,6 +1,6 @@
 // A slow, plain model of the catalog, written from SPEC.md and NOTES.md. It must share no code with
 // the server, which only sees the JSON that's written here. draw.tests makes its values.
-import json
+import json { Json }
 import time { Date }
 
 pub data Stamp { text: Text, first: Date, last: Date }
@@ -125,6 +125,104 @@ pub fn Deal.is_sound(self, run: [Cover]) -> Bool {
     and @lost().all(gap => gap.is_sound(run) and any at in 0..run.size { gap.touches(run, at) })
 }
 
+pub data Serial { titles: List<Text>, issn: Text, run: List<Cover> }
+pub data Vendor { name: Text, deals: List<Deal> }
+pub data Library { name: Text, vendors: List<Vendor> }  // The most preferred comes first.
+
+pub data World { serials: List<Serial>, vendors: List<Vendor> = [], libraries: List<Library> = [] }
+
+// Every drawn issue is dated within these days, and every embargo lifts within them.
+const calendar: List<Date> =
+  Date { year: 2019, month: 1, day: 1 }.through(Date { year: 2032, month: 1, day: 1 })
+
+// An embargo withholds this day, month or year and those just before it.
+fn Wall.withholds(self, published: Date, today: Date) -> Bool {
+  first_withheld = match @unit {
+    "D" => today.plus_days(1 - @length)
+    "M" => today.with_day(1).plus_months(1 - @length)
+    else => Date.of(today.year + 1 - @length, 1, 1)
+  }
+
+  first_withheld is some(first) and first <= published
+}
+
+// Returns the first day on which this holding lets the issue be read.
+fn Deal.opens(self, run: [Cover], at: Size) -> Date? {
+  date = run[at].stamp()
+  if not (@range.has(run, at, date.first) and @range.has(run, at, date.last)) { return none }
+  if @lost().any(gap => gap.touches(run, at)) { return none }
+  calendar[
+    calendar.partition_point(day => {
+      day < date.first or (@wall is some(wall) and wall.withholds(date.last, day))
+    })
+  ]
+}
+
+// `journal` is one of the drawn names, and `spelling` is how the citation has it.
+pub data Reference { journal: Text, spelling: Text, details: Cover }
+
+// An answer, as README.md describes its JSON.
+pub data Outcome is Json {
+  status: Text,
+  source: Text? = none,
+  available_on: Date? = none,
+  detail: Text? = none,
+}
+
+fn asking(detail: Str) -> Outcome { Outcome { status: "needs_detail", detail } }
+
+// Returns each answer that would be right. There are several only if several questions are fair.
+pub fn World.right_answers(self, library: Library, cited: Reference, today: Date) -> List<Outcome> {
+  named =
+    positions(@serials, serial => serial.titles.has(cited.journal) or serial.issn == cited.journal)
+  if named.is_empty() { return [Outcome { status: "unknown_journal" }] }
+  [serial] = named else return [asking("issn")]
+
+  run = @serials[serial].run
+  possible = positions(run, cover => cited.details.fits(cover))
+  if possible.is_empty() { return [Outcome { status: "unknown_issue" }] }
+
+  // When each vendor opens each of the possible issues.
+  openings = library.vendors.map(vendor => {
+    deals = vendor.deals.filter(deal => deal.serial == serial)
+    possible.map(at => deals.filter_map(deal => deal.opens(run, at)).min())
+  })
+
+  if settle(library, openings, today) is some(outcome) { return [outcome] }
+  fair = questions.filter(question => is_fair(question, possible.map(at => run[at])))
+  fair.map(question => asking(question))
+}
+
+fn positions<T>(items: [T], is_wanted: fn(T) -> Bool) -> List<Size> {
+  var found = List<Size>()
+  for at, item in items {
+    if is_wanted(item) { found.push(at) }
+  }
+
+  found
+}
+
+// Returns none if it matters which issue is meant.
+fn settle(library: Library, openings: [List<Date?>], today: Date) -> Outcome? {
+  if first_to_cover(openings, today) is some(rank) {
+    return Outcome { status: "available", source: library.vendors[rank].name }
+  }
+
+  days = openings.flat_map(row => row.filter_map(opening => opening)).sorted()
+  if (days.first() else return Outcome { status: "not_held" }) <= today { return none }
+  for day in days {
+    if first_to_cover(openings, day) is some(rank) {
+      return Outcome { status: "embargoed", source: library.vendors[rank].name, available_on: day }
+    }
+  }
+
+  none
+}
+
+fn first_to_cover(openings: [List<Date?>], day: Date) -> Size? {
+  openings.find_where(row => row.all(opening => opening is some(first) and first <= day))
+}
+
 fn object(members: [Text]) -> Text { `{` + members.join(",") + `}` }
 fn member(name: Str, value: Str) -> Text { "\"{name}\":{value}" }
 fn array(items: [Text]) -> Text { "[{items.join(",")}]" }
@@ -165,8 +263,6 @@ fn Deal.written(self) -> Text {
   object(members)
 }
 
-pub data Serial { titles: List<Text>, issn: Text, run: List<Cover> }
-
 fn Serial.written(self) -> Text {
   object([
     member("titles", json.encode(@titles)),
@@ -175,18 +271,28 @@ fn Serial.written(self) -> Text {
   ])
 }
 
-pub data Vendor { name: Text, deals: List<Deal> }
-
 fn Vendor.written(self) -> Text {
   holdings = @deals.map(deal => deal.written())
   object([member("name", json.quote(@name)), member("holdings", array(holdings))])
 }
 
-pub data World { serials: List<Serial>, vendors: List<Vendor> = [] }
+fn Library.written(self) -> Text {
+  sources = @vendors.map(vendor => json.quote(vendor.name))
+  object([member("name", json.quote(@name)), member("sources", array(sources))])
+}
 
 pub fn World.file(self) -> Text {
   object([
     member("journals", array(@serials.map(serial => serial.written()))),
     member("sources", array(@vendors.map(vendor => vendor.written()))),
+    member("institutions", array(@libraries.map(library => library.written()))),
   ])
+}
+
+pub fn Library.request(self, citations: [Reference]) -> Text {
+  written = citations.map(cited => {
+    object(cited.details.members() + [member("journal", json.quote(cited.spelling))])
+  })
+
+  object([member("institution", json.quote(@name)), member("citations", array(written))])
 }
