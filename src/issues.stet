@@ -1,5 +1,6 @@
 // A journal's issues, and which of them a citation could mean.
 import json { Json }
+import time { Date }
 import ./label { Label }
 import ./period { Period }
 
@@ -11,6 +12,21 @@ pub data Details { date: Period? = none, volume: Label? = none, issue: Label? = 
 pub Details is Json
 
 pub fn Details.could_mean(self, issue: Issue) -> Bool {
+  // Each detail that's given has to fit, and nothing else counts.
+  claim result
+    == ((if @date is some(cited) {
+      any day: Date { cited.has(day) and issue.date.has(day) }
+    })
+      and (if @volume is some(cited) { issue.volume is some(printed) and printed.matches(cited) })
+      and (if @issue is some(cited) { issue.number is some(printed) and printed.matches(cited) }))
+
+  // A citation that's copied from an issue's cover, in whole or in part, finds that issue.
+  claim if (@date is none or @date == issue.date)
+      and (@volume is none or @volume == issue.volume)
+      and (@issue is none or @issue == issue.number) {
+    result
+  }
+
   if @date is some(date) and not date.overlaps(issue.date) { return false }
   agrees(@volume, issue.volume) and agrees(@issue, issue.number)
 }
@@ -23,5 +39,11 @@ pub fn agrees(cited: Label?, printed: Label?) -> Bool {
 }
 
 pub fn Details.candidates(self, run: [Issue]) -> List<Issue> {
+  claim every issue in run {
+    if @could_mean(issue) { result.has(issue) }
+  }
+
+  claim every issue in result { run.has(issue) and @could_mean(issue) }
+
   run.filter(issue => @could_mean(issue))
 }

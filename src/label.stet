@@ -3,11 +3,29 @@ import ./names
 
 // A plain number is a range of one, a double issue such as 3-4 is a longer one, and anything else,
 // such as "Suppl 1", is a name.
-pub type Label = numbers(first: Int, last: Int) | named(Text)
+pub type Label = numbers(Numbers) | named(Text)
+pub data Numbers { first: Int, last: Int } where first <= last
+
+// The two labels have a number in common, or are the same name.
+pub spec fn Label.matches(self, other: Label) -> Bool {
+  (self is :named(name) and other is :named(other_name) and name == other_name)
+    or any number: Int { @has_number(number) and other.has_number(number) }
+}
+
+pub spec fn Label.has_number(self, number: Int) -> Bool {
+  self is :numbers(range) and range.first <= number <= range.last
+}
 
 pub fn Label.overlaps(self, other: Label) -> Bool {
-  if self is :numbers(first, last) and other is :numbers(other_first, other_last) {
-    first <= other_last and other_first <= last
+  claim result == @matches(other)
+
+  if self is :numbers(mine) and other is :numbers(theirs) {
+    spec shared_number = max(mine.first, theirs.first)
+    prove if mine.first <= theirs.last and theirs.first <= mine.last {
+      @has_number(shared_number) and other.has_number(shared_number)
+    }
+
+    mine.first <= theirs.last and theirs.first <= mine.last
   } else {
     self == other
   }
@@ -16,7 +34,7 @@ pub fn Label.overlaps(self, other: Label) -> Bool {
 pub Label is Shown {
   fn text(self) -> Text {
     match self {
-      :numbers(first, last) => if first == last { "{first}" } else { "{first}-{last}" }
+      :numbers(Numbers { first, last }) => if first == last { "{first}" } else { "{first}-{last}" }
       :named(name) => name
     }
   }
@@ -37,5 +55,5 @@ fn read_numbers(text: Str) -> Label? {
   (start, end) = hyphenated.cut('-')
   first = try start.trim().parse_digits(10)
   last = try (end else start).trim().parse_digits(10)
-  if first <= last { :numbers(first, last) } else { none }
+  if first <= last { :numbers(Numbers { first, last }) } else { none }
 }

@@ -1,6 +1,6 @@
 test "numbers and ranges are read however they're spelled" {
-  expect Label.read(each("3", "03", " 3 ")) == :numbers(3, 3)
-  expect Label.read(each("3-4", "3/4", "3 – 4")) == :numbers(3, 4)
+  expect Label.read(each("3", "03", " 3 ")) == :numbers(Numbers { first: 3, last: 3 })
+  expect Label.read(each("3-4", "3/4", "3 – 4")) == :numbers(Numbers { first: 3, last: 4 })
 }
 
 test "anything else is a name, unless it's blank" {

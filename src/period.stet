@@ -4,8 +4,10 @@ import time { Date, YearMonth }
 // The days from `first` to `last`, including both.
 pub data Period { first: Date, last: Date } where first <= last
 
+pub spec fn Period.has(self, day: Date) -> Bool { @first <= day <= @last }
+
 pub fn Period.overlaps(self, other: Period) -> Bool {
-  claim result == any day: Date { @first <= day <= @last and other.first <= day <= other.last }
+  claim result == any day: Date { @has(day) and other.has(day) }
 
   @first <= other.last and other.first <= @last
 }
