@@ -1,7 +1,9 @@
 // Answers citations from the catalog.
+part proofs/lookup
+
 import time { Date }
 import ./access
-import ./catalog { Catalog, Institution }
+import ./catalog { Catalog, Institution, JournalId, SourceId }
 import ./detail { Detail }
 import ./holding { Offer }
 import ./issues { Details, Issue }
@@ -18,62 +20,120 @@ pub type Answer =
   | unknown_issue
 
 pub fn answer(known: Catalog, asker: Institution, citation: Citation, today: Date) -> Answer {
-  // A reader is never sent to a source that may turn them away.
-  claim if result is :available(source) { may_promise(known, asker, citation, source, today) }
-  claim if result is :embargoed(source, until) {
-    may_promise(known, asker, citation, source, until)
+  claim match known.journals_named(citation.journal) {
+    [] => result is :unknown_journal
+    [journal] =>
+      Inquiry { known, asker, journal, details: citation.details }.is_answered(result, today)
+    else => result is :needs_issn
   }
 
-  // One source is enough, whatever the institution's others lack or withhold.
-  claim if known.journals_named(citation.journal) is [only] and result is not :unknown_issue {
-    every offer in known.offers(asker, only) {
-      if covers(offer, citation.details, known.journals[only].issues, today) {
-        result is :available(_)
-      }
-    }
+  match known.journals_named(citation.journal) {
+    [] => :unknown_journal
+    [journal] => answer_in(known, asker, journal, citation.details, today)
+    else => :needs_issn
   }
+}
 
-  // An issue is only called unknown if the citation could mean none that's listed.
-  claim if known.journals_named(citation.journal) is [only] {
-    (result is :unknown_issue)
-      == every issue in known.journals[only].issues { not citation.details.could_mean(issue) }
-  }
+fn answer_in(
+  known: Catalog,
+  asker: Institution,
+  journal: JournalId,
+  details: Details,
+  today: Date,
+) -> Answer {
+  spec inquiry = Inquiry { known, asker, journal, details }
+  claim inquiry.is_answered(result, today)
 
-  journal = match known.journals_named(citation.journal) {
-    [] => return :unknown_journal
-    [only] => only
-    else => return :needs_issn
-  }
-
-  candidates = citation.details.candidates(known.journals[journal].issues)
+  candidates = details.candidates(known.journals[journal].issues)
   if candidates.is_empty() { return :unknown_issue }
 
   offers = known.offers(asker, journal)
+  prove inquiry.has_gathered(offers, candidates)
+  prove every day: Date {
+    inquiry.has_none_open(day) == access.serves_none(offers, candidates, day)
+      and inquiry.is_covered(day) == any offer in offers { offer.serves_all(candidates, day) }
+      and every rank in 0..offers.size {
+        if access.is_preferred(offers, rank, candidates, day) {
+          inquiry.prefers(offers[rank].source, day)
+        }
+      }
+  } by {
+    offers_stand_for_sources(inquiry, offers, candidates, day)
+  }
+
   match access.decide(offers, candidates, today) {
     :available(rank) => :available(offers[rank].source)
     :embargoed(rank, until) => :embargoed(offers[rank].source, until)
     :not_held => :not_held
-    :undecided =>
-      :needs(detail.most_useful(offers, candidates, today) else panic("a journal has no dead end"))
-  }
-}
-
-spec fn covers(offer: Offer, details: Details, run: [Issue], day: Date) -> Bool {
-  every issue in run {
-    if details.could_mean(issue) { offer.serves(issue, day) }
-  }
-}
-
-// The citation names one journal, and the institution has a source by this name that covers it.
-spec fn may_promise(
-  known: Catalog,
-  asker: Institution,
-  citation: Citation,
-  name: Str,
-  day: Date,
-) -> Bool {
-  known.journals_named(citation.journal) is [journal]
-    and any offer in known.offers(asker, journal) {
-      offer.source == name and covers(offer, citation.details, known.journals[journal].issues, day)
+    :undecided => {
+      useful = detail.most_useful(offers, candidates, today)
+      :needs(useful else panic("a journal has no dead end"))
     }
+  }
+}
+
+// An institution's citation of one journal. The rules below are stated on the catalog itself, and
+// not on the candidates and offers that a lookup gathers.
+spec data Inquiry { known: Catalog, asker: Institution, journal: JournalId, details: Details }
+
+spec fn Inquiry.is_answered(self, given: Answer, today: Date) -> Bool {
+  is_listed = any issue in @run() { @details.could_mean(issue) }
+  if not is_listed { return given is :unknown_issue }
+
+  // One source is enough, whatever the institution's others lack or withhold.
+  if @is_covered(today) {
+    return given is :available(source) and @prefers(source, today)
+  }
+
+  // Nobody waits for what they might read today, or for a day longer than they have to.
+  if @has_none_open(today) and any day: Date { @is_covered(day) } {
+    return given is :embargoed(source, until)
+      and today < until
+      and @prefers(source, until)
+      and every day: Date {
+        if @is_covered(day) { until <= day }
+      }
+  }
+
+  if every day: Date { @has_none_open(day) } { return given is :not_held }
+
+  // Whichever issue is meant, its reader can give what's asked for, and that rules out another.
+  given is :needs(asked) and every meant in @run() {
+    if @details.could_mean(meant) {
+      any other in @run() { @details.could_mean(other) and asked.rules_out(meant, other) }
+    }
+  }
+}
+
+spec fn Inquiry.run(self) -> [Issue] {
+  if @known.journals.get(@journal) is some(found) { found.issues } else { [] }
+}
+
+// This one source serves every issue that the citation could mean.
+spec fn Inquiry.covers(self, id: SourceId, day: Date) -> Bool {
+  every issue in @run() {
+    if @details.could_mean(issue) { @known.serves(id, @journal, issue, day) }
+  }
+}
+
+spec fn Inquiry.is_covered(self, day: Date) -> Bool {
+  any id in @asker.sources { @covers(id, day) }
+}
+
+// This is the name of the first of the institution's sources that covers the citation.
+spec fn Inquiry.prefers(self, name: Str, day: Date) -> Bool {
+  any rank, id in @asker.sources {
+    @known.sources.get(id) is some(source)
+      and source.name == name
+      and @covers(id, day)
+      and every better in 0..rank { not @covers(@asker.sources[better], day) }
+  }
+}
+
+spec fn Inquiry.has_none_open(self, day: Date) -> Bool {
+  every id in @asker.sources {
+    every issue in @run() {
+      not (@details.could_mean(issue) and @known.serves(id, @journal, issue, day))
+    }
+  }
 }

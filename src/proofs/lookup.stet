@@ -1,0 +1,61 @@
+// Carries what's proved of a list of offers and candidates over to the catalog that they came from.
+part of lookup
+
+spec fn Inquiry.has_gathered(self, offers: [Offer], candidates: [Issue]) -> Bool {
+  not candidates.is_empty()
+    and @known.are_offers(offers, @asker.sources, @journal)
+    and every issue in @run() {
+      if @details.could_mean(issue) { candidates.has(issue) }
+    }
+    and every issue in candidates { @run().has(issue) and @details.could_mean(issue) }
+}
+
+proof fn offer_stands_for_source(
+  inquiry: Inquiry,
+  offers: [Offer],
+  candidates: [Issue],
+  id: SourceId,
+  day: Date,
+) {
+  require inquiry.has_gathered(offers, candidates)
+  claim every offer in offers {
+    if inquiry.known.is_offer_of(id, inquiry.journal, offer) {
+      offer.serves_all(candidates, day) == inquiry.covers(id, day)
+    }
+  }
+
+  claim if inquiry.covers(id, day) {
+    inquiry.known.sources.get(id) is some(source) and source.holdings.has(inquiry.journal)
+  }
+
+  prove inquiry.run().has(candidates[0])
+}
+
+proof fn offers_stand_for_sources(
+  inquiry: Inquiry,
+  offers: [Offer],
+  candidates: [Issue],
+  day: Date,
+) {
+  require inquiry.has_gathered(offers, candidates)
+  claim inquiry.has_none_open(day) == access.serves_none(offers, candidates, day)
+  claim inquiry.is_covered(day) == any offer in offers { offer.serves_all(candidates, day) }
+  claim every rank in 0..offers.size {
+    if access.is_preferred(offers, rank, candidates, day) {
+      inquiry.prefers(offers[rank].source, day)
+    }
+  }
+
+  prove every id in inquiry.asker.sources {
+    (every offer in offers {
+      if inquiry.known.is_offer_of(id, inquiry.journal, offer) {
+        offer.serves_all(candidates, day) == inquiry.covers(id, day)
+      }
+    })
+      and (if inquiry.covers(id, day) {
+        inquiry.known.sources.get(id) is some(source) and source.holdings.has(inquiry.journal)
+      })
+  } by {
+    offer_stands_for_source(inquiry, offers, candidates, id, day)
+  }
+}
