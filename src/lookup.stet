@@ -7,6 +7,7 @@ import ./catalog { Catalog, Institution, JournalId, SourceId }
 import ./detail { Detail }
 import ./holding { Offer }
 import ./issues { Details, Issue }
+import ./journal { Journal }
 
 pub data Citation { journal: Text, details: Details }
 
@@ -25,6 +26,14 @@ pub fn answer(known: Catalog, asker: Institution, citation: Citation, today: Dat
     [journal] =>
       Inquiry { known, asker, journal, details: citation.details }.is_answered(result, today)
     else => result is :needs_issn
+  }
+
+  // No reader is asked for what their issue lacks, or for what they've already copied from its
+  // cover. So someone who gives each detail that's asked for is asked for at most three.
+  claim if result is :needs(asked) and known.journals_named(citation.journal) is [journal] {
+    every meant in known.journals[journal].issues {
+      if citation.details.could_mean(meant) { can_add(asked, citation.details, meant) }
+    }
   }
 
   match known.journals_named(citation.journal) {
@@ -67,6 +76,9 @@ fn answer_in(
     :not_held => :not_held
     :undecided => {
       useful = detail.most_useful(offers, candidates, today)
+
+      // This step shows that the panic can't happen.
+      prove useful is not none by { some_detail_helps(known.journals[journal], candidates) }
       :needs(useful else panic("a journal has no dead end"))
     }
   }
@@ -102,6 +114,14 @@ spec fn Inquiry.is_answered(self, given: Answer, today: Date) -> Bool {
     if @details.could_mean(meant) {
       any other in @run() { @details.could_mean(other) and asked.rules_out(meant, other) }
     }
+  }
+}
+
+spec fn can_add(asked: Detail, given: Details, meant: Issue) -> Bool {
+  match asked {
+    :volume => meant.volume is not none and given.volume != meant.volume
+    :issue => meant.number is not none and given.issue != meant.number
+    :date => given.date != meant.date
   }
 }
 

@@ -59,3 +59,23 @@ proof fn offers_stand_for_sources(
     offer_stands_for_source(inquiry, offers, candidates, id, day)
   }
 }
+
+// Otherwise each detail would stump the reader of some issue, and those issues would be a dead end.
+proof fn some_detail_helps(found: Journal, candidates: [Issue]) {
+  require every issue in candidates { found.issues.has(issue) }
+  require any a in candidates {
+    any b in candidates { a != b }
+  }
+
+  claim Detail.date.helps(candidates)
+    or Detail.volume.helps(candidates)
+    or Detail.issue.helps(candidates)
+
+  prove every a in candidates {
+    every b in candidates {
+      if a.position == b.position { a == b }
+    }
+  }
+
+  prove detail.has_no_dead_end(candidates)
+}
