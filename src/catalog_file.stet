@@ -1,6 +1,9 @@
 // Reads the operator's catalog. Anything doubtful refuses the whole file, since a guess could
 // promise access that a library doesn't have.
+part catalog_meaning
+
 import json { Json }
+import time { Date }
 import ./catalog { Catalog, Institution, JournalId, Source, SourceId }
 import ./embargo { Embargo }
 import ./holding { Holding }
@@ -114,8 +117,16 @@ fn read_journal(entries: [IssueEntry], place: Str) -> Journal {
 }
 
 fn read_source(built: Catalog, entry: SourceEntry, source_place: Str) -> Source {
+  claim if succeeds {
+    result.name == entry.name
+      and is_read_from(result, entry.holdings, built.journals_by_name, built.journals)
+  }
+
   var source = Source { name: entry.name }
   for at, held in entry.holdings {
+    invariant source.name == entry.name
+      and is_read_from(source, entry.holdings[..at], built.journals_by_name, built.journals)
+
     place = "{source_place}.holdings[{at}]"
     journal = match built.journals_named(held.journal) {
       [] => fail Mistake { place, reason: "names a journal that isn't listed" }
@@ -131,12 +142,29 @@ fn read_source(built: Catalog, entry: SourceEntry, source_place: Str) -> Source 
 }
 
 fn read_holding(entry: HoldingEntry, run: [Issue], place: Str) -> Holding {
+  claim if succeeds {
+    every issue: Issue {
+      every day: Date { result.serves(issue, day) == entry.grants(run, issue, day) }
+    }
+  }
+
   var gaps = List<Span>()
   for at, lost in entry.missing {
+    invariant every issue: Issue {
+      gaps.any(gap => gap.touches(issue))
+        == any done in entry.missing[..at] { has_any(done, done, run, issue) }
+    }
+
     gaps.push(read_gap(lost, lost, run, "{place}.missing[{at}]"))
   }
 
   for at, gap in entry.gaps {
+    invariant every issue: Issue {
+      gaps.any(known => known.touches(issue))
+        == (any lost in entry.missing { has_any(lost, lost, run, issue) }
+          or any done in entry.gaps[..at] { has_any(done.from, done.to, run, issue) })
+    }
+
     gaps.push(read_gap(gap.from, gap.to, run, "{place}.gaps[{at}]"))
   }
 
@@ -145,6 +173,10 @@ fn read_holding(entry: HoldingEntry, run: [Issue], place: Str) -> Holding {
 
 // A gap with no issue in it is probably mistyped, which would leave a missing issue available.
 fn read_gap(from: Details, to: Details, run: [Issue], place: Str) -> Span {
+  claim if succeeds {
+    every issue: Issue { result.touches(issue) == has_any(from, to, run, issue) }
+  }
+
   gap = read_span(from, to, run, place)
   if not run.any(issue => gap.touches(issue)) {
     fail Mistake { place, reason: "has no issue in it" }
@@ -154,6 +186,14 @@ fn read_gap(from: Details, to: Details, run: [Issue], place: Str) -> Span {
 }
 
 fn read_span(from: Details, to: Details, run: [Issue], place: Str) -> Span {
+  claim if succeeds {
+    every issue: Issue { result.touches(issue) == has_any(from, to, run, issue) }
+  }
+
+  claim if succeeds {
+    every issue: Issue { result.contains(issue) == has_all(from, to, run, issue) }
+  }
+
   span.between(from, to, run) catch e { fail Mistake { place, reason: "{e.reason}" } }
 }
 
