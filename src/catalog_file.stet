@@ -51,47 +51,79 @@ pub Mistake is Shown {
 }
 
 pub fn parse(contents: [u8]) -> Catalog fails Mistake {
+  claim if succeeds {
+    json.decode_strict<CatalogEntry>(contents) returns file and file.describes(result)
+  }
+
+  // Lookups go by the same keys that the entries were filed under.
+  claim if succeeds {
+    every name: Text {
+      result.journals_named(name) == ids_under(result.journals_by_name, names.journal_key(name))
+        and result.institution_named(name) == result.institutions.get(names.text_key(name))
+    }
+  }
+
   file = json.decode_strict<CatalogEntry>(contents) catch e {
     fail Mistake { place: if e.path.is_empty() { "the file" } else { e.path }, reason: e.reason }
   }
 
-  var built = Catalog {}
-  for id, entry in file.journals { add_names(edit built, id, entry) }
-  for id, entry in file.journals {
-    check_names(built, entry, "journals[{id}]")
-    built.journals.push(read_journal(entry.issues, "journals[{id}].issues"))
-  }
-
-  var source_ids = Map<Text, SourceId>()
-  for id, entry in file.sources {
-    place = "sources[{id}]"
-    key = names.text_key(entry.name)
-    if source_ids.has(key) {
-      fail Mistake { place, reason: "has the name of an earlier one" }
-    }
-
-    source_ids[key] = id
-    built.sources.push(read_source(built, entry, place))
-  }
-
-  for at, entry in file.institutions {
-    place = "institutions[{at}]"
-    key = names.text_key(entry.name)
-    if built.institutions.has(key) {
-      fail Mistake { place, reason: "has the name of an earlier one" }
-    }
-
-    built.institutions[key] = read_institution(source_ids, entry, place)
-  }
-
+  var built = Catalog { journals_by_name: index_names(file.journals) }
+  built.journals = read_journals(built, file.journals)
+  (sources, source_ids) = read_sources(built, file.sources)
+  built.sources = sources
+  built.institutions = read_institutions(source_ids, file.institutions)
   built
 }
 
-fn add_names(edit built: Catalog, id: JournalId, entry: JournalEntry) {
-  keys = entry.titles.map(title => names.journal_key(title)) + entry.issns.map(issn => issn.text())
-  for key in keys {
-    _ = built.journals_by_name.get_or_insert(key, []).push_unique(id)
+fn index_names(entries: [JournalEntry]) -> Map<Text, List<JournalId>> {
+  claim indexes(result, entries)
+
+  var by_name = Map<Text, List<JournalId>>()
+  for id, entry in entries {
+    invariant indexes(by_name, entries[..id])
+
+    add_names(edit by_name, id, entry.keys())
   }
+
+  by_name
+}
+
+fn JournalEntry.keys(self) -> List<Text> {
+  claim every key: Text { result.has(key) == @goes_by(key) }
+
+  @titles.map(title => names.journal_key(title)) + @issns.map(issn => issn.text())
+}
+
+fn add_names(edit by_name: Map<Text, List<JournalId>>, id: JournalId, keys: [Text]) {
+  claim every key: Text {
+    ids_under(by_name, key)
+      == ids_under(old by_name, key)
+        + if keys.has(key) and not ids_under(old by_name, key).has(id) { [id] } else { [] }
+  }
+
+  for at, name in keys {
+    invariant every key: Text {
+      ids_under(by_name, key)
+        == ids_under(old by_name, key)
+          + if keys[..at].has(key) and not ids_under(old by_name, key).has(id) { [id] } else { [] }
+    }
+
+    _ = by_name.get_or_insert(name, []).push_unique(id)
+  }
+}
+
+fn read_journals(built: Catalog, entries: [JournalEntry]) -> List<Journal> {
+  claim if succeeds { are_runs_of(result, entries) }
+
+  var journals = List<Journal>()
+  for id, entry in entries {
+    invariant are_runs_of(journals, entries[..id])
+
+    check_names(built, entry, "journals[{id}]")
+    journals.push(read_journal(entry.issues, "journals[{id}].issues"))
+  }
+
+  journals
 }
 
 // Journals may share a title, as long as an ISSN can tell them apart.
@@ -106,6 +138,8 @@ fn check_names(built: Catalog, entry: JournalEntry, place: Str) {
 }
 
 fn read_journal(entries: [IssueEntry], place: Str) -> Journal {
+  claim if succeeds { is_run_of(result.issues, entries) }
+
   run = List.filled_by(entries.size, position => {
     entry = entries[position]
     Issue { position, date: entry.date, volume: entry.volume, number: entry.issue }
@@ -114,6 +148,32 @@ fn read_journal(entries: [IssueEntry], place: Str) -> Journal {
   Journal(run) catch flaw {
     fail Mistake { place: "{place}[{flaw.position}]", reason: flaw.reason }
   }
+}
+
+// Also returns each source's id, by the key of its name.
+fn read_sources(built: Catalog, entries: [SourceEntry]) -> (List<Source>, Map<Text, SourceId>) {
+  claim if succeeds {
+    are_sources_of(result.0, entries, built.journals_by_name, built.journals)
+  }
+
+  claim if succeeds { locates(result.1, entries) }
+
+  var sources = List<Source>(), ids = Map<Text, SourceId>()
+  for id, entry in entries {
+    invariant are_sources_of(sources, entries[..id], built.journals_by_name, built.journals)
+    invariant locates(ids, entries[..id])
+
+    place = "sources[{id}]"
+    key = names.text_key(entry.name)
+    if ids.has(key) {
+      fail Mistake { place, reason: "has the name of an earlier one" }
+    }
+
+    ids[key] = id
+    sources.push(read_source(built, entry, place))
+  }
+
+  (sources, ids)
 }
 
 fn read_source(built: Catalog, entry: SourceEntry, source_place: Str) -> Source {
@@ -197,13 +257,39 @@ fn read_span(from: Details, to: Details, run: [Issue], place: Str) -> Span {
   span.between(from, to, run) catch e { fail Mistake { place, reason: "{e.reason}" } }
 }
 
+fn read_institutions(
+  source_ids: Map<Text, SourceId>,
+  entries: [InstitutionEntry],
+) -> Map<Text, Institution> {
+  claim if succeeds { are_institutions_of(result, entries, source_ids) }
+
+  var institutions = Map<Text, Institution>()
+  for at, entry in entries {
+    invariant are_institutions_of(institutions, entries[..at], source_ids)
+
+    place = "institutions[{at}]"
+    key = names.text_key(entry.name)
+    if institutions.has(key) {
+      fail Mistake { place, reason: "has the name of an earlier one" }
+    }
+
+    institutions[key] = read_institution(source_ids, entry, place)
+  }
+
+  institutions
+}
+
 fn read_institution(
   source_ids: Map<Text, SourceId>,
   entry: InstitutionEntry,
   place: Str,
 ) -> Institution {
+  claim if succeeds { are_ids_of(result.sources, entry.sources, source_ids) }
+
   var sources = List<SourceId>()
   for at, name in entry.sources {
+    invariant are_ids_of(sources, entry.sources[..at], source_ids)
+
     id = source_ids.get(names.text_key(name)) else fail Mistake {
       place: "{place}.sources[{at}]",
       reason: "names a source that isn't listed",
