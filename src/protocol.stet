@@ -53,6 +53,22 @@ data AnswerJson {
 pub fn respond(known: Catalog, datagram: [u8], today: Date) -> Text? {
   claim if result is some(sent) { sent.size <= 3 * datagram.size }
 
+  // What's sent reads back as the whole reply, or else asks for enough padding to get it.
+  claim if full_reply(known, datagram, today) is some(whole) {
+    if json.encode(whole).size <= 3 * datagram.size {
+      result is some(sent) and json.try_decode<Reply>(sent) == whole
+    } else if result is some(sent) {
+      json.try_decode<Reply>(sent) is some(short)
+        and short.id == whole.id
+        and short.answers is none
+        and short.error == :needs_padding
+        and short.pad_to is some(padded)
+        and json.encode(whole).size <= 3 * padded
+    }
+  } else {
+    result is none
+  }
+
   reply = try full_reply(known, datagram, today)
   text = json.encode(reply)
   allowance = max_amplification * datagram.size
@@ -64,6 +80,14 @@ pub fn respond(known: Catalog, datagram: [u8], today: Date) -> Text? {
 }
 
 fn full_reply(known: Catalog, datagram: [u8], today: Date) -> Reply? {
+  claim if json.decode<Envelope>(datagram) fails _ {
+    result is none
+  } else if json.decode<Request>(datagram) returns request {
+    result == reply_to(known, request, today)
+  } else {
+    result is some(refusal) and refusal.error == :bad_request and refusal.answers is none
+  }
+
   envelope = json.decode<Envelope>(datagram) catch _ { return none }
   request = json.decode<Request>(datagram) catch e {
     id = if envelope.id is some(raw) { json.try_decode<RequestId>(raw.text()) } else { none }
@@ -76,13 +100,18 @@ fn full_reply(known: Catalog, datagram: [u8], today: Date) -> Reply? {
 fn reply_to(known: Catalog, request: Request, today: Date) -> Reply {
   // Each citation gets its own answer, in its own place.
   claim if known.institution_named(request.institution) is some(asker)
-      and request.citations.size <= max_citations {
-    result.answers is some(answers)
+      and request.citations.size <= 50 {
+    result.error is none
+      and result.answers is some(answers)
       and answers.size == request.citations.size
       and every at, citation in request.citations {
         answers[at] == answer_citation(known, asker, citation, today)
       }
+  } else {
+    result.error is not none and result.answers is none
   }
+
+  claim result.id == request.id
 
   Request { id, institution, citations } = request
   if citations.size > max_citations { return Reply { id, error: :too_many_citations } }
@@ -96,6 +125,17 @@ fn answer_citation(
   raw: json.RawJson,
   today: Date,
 ) -> AnswerJson {
+  claim if json.decode_strict<CitationJson>(raw.text(), ignores_unknown_names: true) returns cited {
+    result.meaning() == lookup.answer(
+      known,
+      asker,
+      Citation { journal: cited.journal, details: cited.details.value },
+      today,
+    )
+  } else {
+    result.status == :invalid
+  }
+
   cited = json.decode_strict<CitationJson>(raw.text(), ignores_unknown_names: true) catch e {
     return AnswerJson { status: :invalid, reason: explain(e) }
   }
@@ -104,7 +144,25 @@ fn answer_citation(
   answer_json(lookup.answer(known, asker, citation, today))
 }
 
+// What a client that follows README.md takes an answer to say, or none if its fields don't add up.
+spec fn AnswerJson.meaning(self) -> Answer? {
+  match (@status, @source, @available_on, @detail) {
+    (:available, some(source), none, none) => :available(source)
+    (:embargoed, some(source), some(until), none) => :embargoed(source, until)
+    (:needs_detail, none, none, some("date")) => :needs(:date)
+    (:needs_detail, none, none, some("volume")) => :needs(:volume)
+    (:needs_detail, none, none, some("issue")) => :needs(:issue)
+    (:needs_detail, none, none, some("issn")) => :needs_issn
+    (:not_held, none, none, none) => :not_held
+    (:unknown_journal, none, none, none) => :unknown_journal
+    (:unknown_issue, none, none, none) => :unknown_issue
+    else => none
+  }
+}
+
 fn answer_json(answer: Answer) -> AnswerJson {
+  claim result.meaning() == answer
+
   match answer {
     :available(source) => AnswerJson { status: :available, source }
     :embargoed(source, until) => AnswerJson { status: :embargoed, source, available_on: until }
