@@ -18,6 +18,8 @@ const max_datagram_size = 65_536
 const catalog_check_interval = 5s
 const lookup_timeout = 10s  // By then the client has given up.
 
+claim never uses Udp.reply except [handle_datagram]
+
 data Options is cli.Cli {
   listen: net.Address,  // where to listen for datagrams
   catalog: cli.File,    // the JSON file of journals, sources and institutions
@@ -62,6 +64,20 @@ fn next_datagram(socket: net.Socket) -> tasks.Next<Datagram> {
 }
 
 fn handle_datagram(socket: net.Socket, datagram: Datagram) {
+  // A forged sender gets at most one datagram, of at most three times the size.
+  claim Udp.reply.calls.size <= 1
+  claim before Udp.reply(_, to, bytes) {
+    to == datagram.sender and bytes.size <= 3 * datagram.bytes.size
+  }
+
+  // It's the reply to this request, from one catalog and for today's date in UTC.
+  claim before Udp.reply(_, _, bytes) {
+    last LatestCatalog.get() returned latest
+      and last Clock.now() returned now
+      and protocol.respond(latest.value, datagram.bytes, time.date(now)) is some(sent)
+      and sent.bytes == bytes
+  }
+
   known = LatestCatalog.get()
   today = time.date(Clock.now())
 
