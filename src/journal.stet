@@ -111,6 +111,11 @@ fn dead_end_among(nearby: [Issue], dated: Issue) -> (Size, Size, Size)? {
     every c in nearby { not is_dead_end(dated, b, c) }
   }
 
+  // Nearly always, the issue has a number that none of the others shares.
+  has_own_number = dated.number is not none
+    and nearby.all(other => Detail.issue.rules_out(other, dated) or other == dated)
+  if has_own_number { return none }
+
   same_number = nearby.filter(other => not Detail.issue.rules_out(other, dated))
   for b in nearby {
     if Detail.volume.rules_out(b, dated) { continue }
