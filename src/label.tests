@@ -9,3 +9,8 @@ test "anything else is a name, unless it's blank" {
   expect Label.read("99999999999999999999") == :named("99999999999999999999")
   expect Label.read(each("", " ")) is none
 }
+
+test "a range of numbers reads back from its text" (a: u32, b: u32) {
+  label = Label.numbers(Numbers { first: min(a, b), last: max(a, b) })
+  expect Label.read(label.text()) == label
+}

@@ -111,13 +111,54 @@ test "even the shortest request has room for a refusal" {
   expect reply(`{"citations":0}`) is some(text) and text.contains("needs_padding")
 }
 
+fn statuses_for(citations: [Str]) -> Text? {
+  answers = try json.decode<Reply>(try reply(request_for(citations))).answers
+  answers.map(answer => answer.status.name).join(" ")
+}
+
 test "a repeated field spoils only its own citation" {
   citations = [`{"journal":"Pond Life","date":"2023","date":"2026"}`, `{"journal":"Nowhere"}`]
-  answers = json.decode<Reply>(reply(request_for(citations)) else panic("no reply")).answers
-  expect answers?.map(answer => answer.status.name).join(" ") == "invalid unknown_journal"
+  expect statuses_for(citations) == "invalid unknown_journal"
 }
 
 test "an id that's too long is refused, and isn't repeated" {
   expect reply(request_for([]).replace(`"q"`, json.quote("q".repeat(101)))) is some(text)
     and text.starts_with(`{"error":"bad_request","reason":"id `)
+}
+
+test "a citation of any wrong shape spoils only its own answer" {
+  bad = each(
+    copy "null",
+    "1e999",
+    `"Pond Life"`,
+    "[".repeat(20_000) + "]".repeat(20_000),
+    `{"journal":7}`,
+    `{"journal":"\ud800"}`,
+    `{"journal":"Pond Life","volume":true}`,
+    `{"journal":"Pond Life","issue":[1]}`,
+    `{"journal":"Pond Life","date":"2023-02-29"}`,
+  )
+  expect statuses_for([`{"journal":"Nowhere"}`, bad, `{"journal":"Pond Life","date":2023}`])
+    == "unknown_journal invalid available"
+}
+
+test "any JSON in a citation's place gets one answer there" (sample: json.Sample) {
+  other = `{"journal":"Nowhere"}`
+  expect statuses_for([other, json.encode(sample.tree()), other]) is some(statuses)
+    and statuses.words().list() is ["unknown_journal", _, "unknown_journal"]
+}
+
+test "no reply is taken for a request, even if its id looks like one" {
+  id = json.quote(`","citations":[],"x":"`)
+  rest = each(`"Northfield","citations":[{}]}`, `"Nowhere","citations":[]}`, `1,"citations":[]}`)
+  expect reply(`{"id":` + id + `,"institution":` + rest) is some(sent) and reply(sent) is none
+}
+
+test "the longest reply fits in a datagram" {
+  name = "\u{1}".repeat(100)  // Each of its bytes takes six in JSON.
+  known = catalog_file.parse(demo.replace(`"Scholars Archive"`, json.quote(name)))
+  request = request_for(List.filled(50, `{"journal":"1111-1119","volume":8}`))
+    .replace(`"q"`, json.quote(name))
+  sent = try respond(known, request.pad_end(65_507), day("2027-01-07"))
+  expect sent.count("available_on") == 50 and sent.size <= 65_507
 }
