@@ -4,6 +4,7 @@
 - **Which issues could a citation mean?** We take it to be those that the catalog lists for the journal and that agree with every detail given. So the catalog has to list every issue, held or not. If it lags behind the publisher, a citation of just "2027" is judged without the newest issue.
 - **Does a title say which years are meant?** We say no, since databases often cite old issues by a new title and the reverse. Any title or ISSN stands for the journal's whole run, in a citation and in a holding. Journals that merge or split are separate journals.
 - **What if some of the issues that a citation could mean are open, and others are embargoed?** We ask for a detail. A date would tell the reader to wait for an article that may be open now.
+- **How is an unnumbered issue cited, if another has its date and volume?** It can't be, since a citation with no `issue` could mean either. So we refuse the catalog until that issue has a name, which its readers then have to cite. The alternative is a way for citations and holdings to say "it has no number", which would change the protocol.
 - **Who may ask?** The spec has no sign-in, so anyone who can reach the port may ask about any institution.
 
 ## Rules that must always hold
@@ -13,7 +14,7 @@
 4. I'm only told that my library lacks an article if it holds none of the issues that I could mean.
 5. I get one answer for each citation, in the order that I sent them, even if some are malformed.
 6. I get the same answer whichever of a journal's titles or ISSNs I cite, unless another journal has that title too.
-7. I'm only asked for a detail that tells the possible issues apart.
+7. I'm only asked for a detail that tells the possible issues apart, and that my issue has. If I give each detail that I'm asked for, I get an answer.
 
 ## Other rules
 - Today is the date in UTC, for every institution.
@@ -26,6 +27,8 @@
 - An issue that's listed ahead of its date is reported as embargoed until that date begins, even if its source has no embargo.
 - A range of volumes or issues follows the order in which the catalog lists them, and not their numbers.
 - Several holdings of one source count together. Two sources that each cover a part don't.
-- A catalog is refused if it has an unknown field or name, two issues that no detail tells apart, a gap with no issue in it, or a range that's backward or whose end could mean two places. Only a date can end a range beyond the issues that are listed.
+- A catalog is refused if it has an unknown field or name, an issue that's wholly older than any that's listed ahead of it, a dead end, a gap with no issue in it, or a range that's backward or whose end could mean two places. Only a date can end a range beyond the issues that are listed.
+- A dead end is two issues of which one's whole cover could also mean the other, or three for which each detail would leave the reader of one unable to rule out another.
+- A range's end could mean two places if its issues aren't listed together, or if two of them share a number. The exception is an end such as volumes `"1-2"`, which may take in the same number from each.
 - Walls that withhold the oldest issues (KBART's `R`) are refused.
 - A lookup that isn't finished in 10 s, or that arrives when too many are waiting, gets no reply.

@@ -40,7 +40,7 @@ A refused request gets an `error` in place of answers: `unknown_institution`, `t
 
 ## The catalog
 It's one JSON file, and demo/catalog.json shows every part.
-- **`journals`** have `titles`, `issns` and `issues`. List every issue under all of the journal's titles, oldest first. Each has the `date` on its cover, and a `volume` and an `issue` if it has them.
+- **`journals`** have `titles`, `issns` and `issues`. List every issue under all of the journal's titles, oldest first. Each has the `date` on its cover, and a `volume` and an `issue` if it has them. Those details have to rule out every other issue, so give an unnumbered issue a name, such as `"Suppl"`, if it has another's date and volume.
 - **`sources`** have a `name` of up to 100 bytes, and `holdings`. A holding has a `journal`, and may have:
   - `from` and `to`, which are both included. Each has a `date`, `volume` or `issue`, as a citation does. An end that's left out is open.
   - `missing`, a list of such details, and `gaps`, a list of ranges with a `from` and a `to`.
@@ -52,14 +52,28 @@ The server reloads the file when it changes, or on SIGHUP. Replace it by renamin
 With 50,000 journals and 5 million issues, the server started in 6 s and held 0.7 GB, or 2.3 GB at the peak of a reload. A request of ten citations took 0.2 ms.
 
 ## What's proved, and what's only tested
-Proved, for the issues that a citation is found to mean and the holdings that are found for the institution:
-- It's available exactly when a single source serves all of those issues today, whatever the others withhold. The most preferred such source is chosen.
-- It's only embargoed if none of them is open today. The date is the first on which a single source serves them all.
-- It's only not held if no source ever serves any of them.
-- An embargo lifts on the day that its wall passes the issue.
-- A volume, issue or date that's asked for differs between two of the issues.
-- An accepted request gets one answer for each citation, in order, and no reply has more than three times its request's bytes.
+Proved of every answer, against the catalog's issues and the institution's own sources:
+- It's available exactly when a single source serves, today, every issue that the citation could mean, whatever the others withhold. The most preferred such source is named.
+- It's embargoed exactly when none of those issues is open today, but a single source will serve them all. The date is the first such day, and the source is the most preferred on it.
+- It's not held exactly when no source ever serves any of them, and an unknown issue exactly when there are none.
+- Otherwise a date, volume or issue is asked for. Whichever issue is meant, its cover has that detail, and giving it rules out another issue. So a reader who copies each from the cover is asked for at most three, besides an ISSN.
 
-Only tested: finding the journal and the institution's holdings, whether an issue fits a citation or lies in a range or a gap, which detail helps most, reading and writing JSON, the catalog's checks, reloading, and the server under load. Whole lookups, from the catalog's text to the answer, are compared with a separate model on generated libraries.
+Proved of what those answers rest on:
+- A citation could mean just the issues that share a day with its date, and a number or a name with its volume and issue, where it gives those.
+- A source serves an issue just if one of its holdings in the file has all of the issue in its range and none of it in a gap, the issue's date has begun, and any embargo's wall has passed it.
+- A loaded catalog has just the journals, issues, sources and institutions that the file lists, with each institution's sources in its order. A name finds just the journals that have had it.
+- A journal's issues are accepted exactly when they're oldest first, and have no dead end (NOTES.md).
+
+Proved of the reply:
+- An accepted request gets one answer for each citation, in order, and its own `id`. The JSON reads back as those answers, unless it asks for padding, and then `pad_to` is enough.
+- The server sends at most one reply to a request, only to its sender, and with at most three times its bytes. It's worked out from one catalog, for today's date in UTC.
+
+The proofs start from decoded JSON, and say nothing of a lookup that's dropped. So these are only tested:
+- Reading dates, numbers, ISSNs and embargoes from text, which spellings are the same name, and the names of the JSON's fields and statuses.
+- The catalog's other checks, such as that a range's end is one place, and that a sound catalog passes them.
+- Which of several helpful details helps most.
+- That the server does reply, that the longest reply fits in a datagram, reloading, and the server under load. No test checks that a lookup is dropped after 10 s or under overload.
+
+Whole requests, from the catalog's text to the reply's, are also compared with a separate model, on drawn catalogs with irregular issues and every kind of holding.
 
 Indexes and arithmetic that aren't proved safe are checked at run time, where a failure in a lookup loses only that request.

@@ -1,5 +1,6 @@
-// Compares whole lookups, from a catalog's text on, with a model that's written from the spec. Its
-// journal has an issue each March and September from 2020 to 2022, and two issues to a volume.
+// Compares whole lookups, in every month, with a model that's written from the spec. Its journal
+// has an issue each March and September from 2020 to 2022, and two issues to a volume.
+// agreement.tests has the irregular journals.
 import json
 import ./catalog_file
 import ./samples { cite }
