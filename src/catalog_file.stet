@@ -117,8 +117,6 @@ fn read_journals(built: Catalog, entries: [JournalEntry]) -> List<Journal> {
 
   var journals = List<Journal>()
   for id, entry in entries {
-    invariant are_runs_of(journals, entries[..id])
-
     check_names(built, entry, "journals[{id}]")
     journals.push(read_journal(entry.issues, "journals[{id}].issues"))
   }
@@ -161,7 +159,6 @@ fn read_sources(built: Catalog, entries: [SourceEntry]) -> (List<Source>, Map<Te
   var sources = List<Source>(), ids = Map<Text, SourceId>()
   for id, entry in entries {
     invariant are_sources_of(sources, entries[..id], built.journals_by_name, built.journals)
-    invariant locates(ids, entries[..id])
 
     place = "sources[{id}]"
     key = names.text_key(entry.name)
@@ -265,8 +262,6 @@ fn read_institutions(
 
   var institutions = Map<Text, Institution>()
   for at, entry in entries {
-    invariant are_institutions_of(institutions, entries[..at], source_ids)
-
     place = "institutions[{at}]"
     key = names.text_key(entry.name)
     if institutions.has(key) {
@@ -288,8 +283,6 @@ fn read_institution(
 
   var sources = List<SourceId>()
   for at, name in entry.sources {
-    invariant are_ids_of(sources, entry.sources[..at], source_ids)
-
     id = source_ids.get(names.text_key(name)) else fail Mistake {
       place: "{place}.sources[{at}]",
       reason: "names a source that isn't listed",

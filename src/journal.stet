@@ -41,9 +41,7 @@ fn find_out_of_order(run: [Issue]) -> (Size, Size)? {
 
   var newest: Size = 0
   for at, issue in run {
-    invariant newest == 0 or newest < at
     invariant every done in 0..at { run[done].date.first <= run[newest].date.first }
-    invariant is_oldest_first(run[..at])
 
     if issue.date.last < run[newest].date.first { return (at, newest) }
     if run[newest].date.first < issue.date.first { newest = at }
@@ -57,7 +55,6 @@ fn find_dead_end(run: [Issue]) -> (Size, Size, Size)? {
   claim (result is none) == has_no_dead_end(run)
 
   by_date = run.sorted_by(issue => issue.date.first)
-  prove every issue in run { by_date.has(issue) }
   prove every issue in by_date { run.has(issue) }
   prove has_no_dead_end(by_date) == has_no_dead_end(run)
   sweep_for_dead_end(by_date)

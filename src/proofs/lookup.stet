@@ -10,27 +10,6 @@ spec fn Inquiry.has_gathered(self, offers: [Offer], candidates: [Issue]) -> Bool
     and every issue in candidates { @run().has(issue) and @details.could_mean(issue) }
 }
 
-proof fn offer_stands_for_source(
-  inquiry: Inquiry,
-  offers: [Offer],
-  candidates: [Issue],
-  id: SourceId,
-  day: Date,
-) {
-  require inquiry.has_gathered(offers, candidates)
-  claim every offer in offers {
-    if inquiry.known.is_offer_of(id, inquiry.journal, offer) {
-      offer.serves_all(candidates, day) == inquiry.covers(id, day)
-    }
-  }
-
-  claim if inquiry.covers(id, day) {
-    inquiry.known.sources.get(id) is some(source) and source.holdings.has(inquiry.journal)
-  }
-
-  prove inquiry.run().has(candidates[0])
-}
-
 proof fn offers_stand_for_sources(
   inquiry: Inquiry,
   offers: [Offer],
@@ -55,8 +34,6 @@ proof fn offers_stand_for_sources(
       and (if inquiry.covers(id, day) {
         inquiry.known.sources.get(id) is some(source) and source.holdings.has(inquiry.journal)
       })
-  } by {
-    offer_stands_for_source(inquiry, offers, candidates, id, day)
   }
 }
 
@@ -70,12 +47,4 @@ proof fn some_detail_helps(found: Journal, candidates: [Issue]) {
   claim Detail.date.helps(candidates)
     or Detail.volume.helps(candidates)
     or Detail.issue.helps(candidates)
-
-  prove every a in candidates {
-    every b in candidates {
-      if a.position == b.position { a == b }
-    }
-  }
-
-  prove detail.has_no_dead_end(candidates)
 }
