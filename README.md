@@ -52,7 +52,7 @@ The server reloads the file when it changes, or on SIGHUP. Replace it by renamin
 With 50,000 journals and 5 million issues, the server started in 6 s and held 0.7 GB, or 2.3 GB at the peak of a reload. A request of ten citations took 0.2 ms.
 
 ## What's proved, and what's only tested
-Proved of every answer, against the catalog's issues and the institution's own sources:
+Proved of each citation that names one journal, against the catalog's issues and the institution's own sources:
 - It's available exactly when a single source serves, today, every issue that the citation could mean, whatever the others withhold. The most preferred such source is named.
 - It's embargoed exactly when none of those issues is open today, but a single source will serve them all. The date is the first such day, and the source is the most preferred on it.
 - It's not held exactly when no source ever serves any of them, and an unknown issue exactly when there are none.
@@ -62,7 +62,7 @@ Proved of what those answers rest on:
 - A citation could mean just the issues that share a day with its date, and a number or a name with its volume and issue, where it gives those.
 - A source serves an issue just if one of its holdings in the file has all of the issue in its range and none of it in a gap, the issue's date has begun, and any embargo's wall has passed it.
 - A loaded catalog has just the journals, issues, sources and institutions that the file lists, with each institution's sources in its order. A name finds just the journals that have had it.
-- A journal's issues are accepted exactly when they're oldest first, and have no dead end (NOTES.md).
+- A journal's issues are only accepted if they're oldest first, and have no dead end (NOTES.md).
 
 Proved of the reply:
 - An accepted request gets one answer for each citation, in order, and its own `id`. The JSON reads back as those answers, unless it asks for padding, and then `pad_to` is enough.
