@@ -12,7 +12,7 @@ pub Issn is FromText {
   misfit = "must be an ISSN with the right check digit"
 
   fn read(text: Str) -> Issn? {
-    var digits = text.trim().upper_ascii().into_bytes()
+    var digits = unicode.trim(text).upper_ascii().into_bytes()
     if digits.get(4) == '-' { _ = digits.remove(4) }
     if digits.size != 8 { return none }
 
