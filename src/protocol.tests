@@ -98,6 +98,25 @@ test "a year may be a number, a null is unknown, and other fields are ignored" {
   )
 }
 
+test "a number is the same if it's written as a float, as a spreadsheet or a data frame writes it" {
+  expect_answer(
+    `{"journal":"Pond Life","date":2024,"volume":2.0,"issue":4.0}`,
+    `{"status":"available","source":"Print Stacks"}`,
+  )
+  expect_answer(
+    `{"journal":"Pond Life","date":2023.0}`,
+    `{"status":"available","source":"Print Stacks"}`,
+  )
+}
+
+test "an issue that the catalog numbers with a float isn't overlooked" {
+  relaunch = `{"date": "2025-03", "volume": 1, "issue": 1}`
+  known = catalog_file.parse(demo.replace(relaunch, relaunch.replace("1}", "1.0}")))
+  request = request_for([`{"journal":"Pond Life","volume":1,"issue":1}`])
+  expect respond(known, request, day("2027-01-07"))
+    == reply_with([`{"status":"needs_detail","detail":"date"}`])
+}
+
 test "a short request for a long reply is told exactly how far to pad itself" {
   request = request_for(List.filled(50, `{}`))
   full = reply_with(List.filled(50, `{"status":"invalid","reason":"journal is needed"}`))
