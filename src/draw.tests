@@ -20,6 +20,11 @@ fn months(take text: Text, first: Int, count: Int) -> Stamp {
   Stamp { text, first: first_day(first), last: shifted(first_day(first + count), -1) }
 }
 
+// JSON has several ways to write a whole number.
+fn numeral(edit rng: Rng, number: Int) -> Text {
+  "{number}{one_of(edit rng, ["", "", ".0", ".00"])}"
+}
+
 // Returns a day, a month, a season, a year or a pair of years that touches this month.
 fn stamp(edit rng: Rng, month: Int) -> Stamp {
   start = first_day(month)
@@ -30,7 +35,7 @@ fn stamp(edit rng: Rng, month: Int) -> Stamp {
     }
     2..=4 => months("{start.year_month()}", month, 1)
     5 => months("{start.year_month()}/{first_day(month + 2).year_month()}", month, 3)
-    6 | 7 => months("{start.year}", month - month % 12, 12)
+    6 | 7 => months(numeral(edit rng, start.year), month - month % 12, 12)
     else => months("{start.year}/{start.year + 1}", month - month % 12, 24)
   }
 }
@@ -45,7 +50,7 @@ fn tag(edit rng: Rng, number: Int) -> Tag? {
     }
     3 => Tag { text: one_of(edit rng, ["Suppl", "SUPPL"]), parts: ["suppl"] }
     4 => Tag { text: "Index {number}", parts: ["index {number}"] }
-    else => Tag { text: "{number}", parts: ["{number}"] }
+    else => Tag { text: numeral(edit rng, number), parts: ["{number}"] }
   }
 }
 

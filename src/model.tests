@@ -229,7 +229,7 @@ fn array(items: [Text]) -> Text { "[{items.join(",")}]" }
 
 // A year or a plain number is written as a JSON number.
 fn scalar(text: Str) -> Text {
-  if text.to_u64() is none { json.quote(text) } else { text }
+  if text.to_float() is none { json.quote(text) } else { text }
 }
 
 fn Cover.members(self) -> List<Text> {
