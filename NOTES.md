@@ -22,6 +22,7 @@
 - A title that several journals have had is always answered by asking for the ISSN.
 - A citation whose details contradict each other is an unknown issue. We don't guess which one is wrong.
 - A detail that's null counts as unknown, and one that's blank is invalid.
+- A year, volume or issue is the same number with `.0` after it. A volume or issue with any other fraction, or with an exponent, is a name.
 - Either number of a double issue finds it. An issue that has no number never fits a citation that has one.
 - Where an issue's date is vague, doubt counts against access: a range has to contain all of it, a gap need only touch it, and an embargo counts from its last day.
 - An issue that's listed ahead of its date is reported as embargoed until that date begins, even if its source has no embargo.

@@ -1,5 +1,6 @@
 // What a volume or an issue is called.
 import ./names
+import ./numeral
 
 // A plain number is a range of one, a double issue such as 3-4 is a longer one, and anything else,
 // such as "Suppl 1", is a name.
@@ -51,7 +52,7 @@ pub Label is FromText {
 }
 
 fn read_numbers(text: Str) -> Label? {
-  hyphenated = text.replace("/", "-").replace("–", "-")
+  hyphenated = numeral.without_zero_fraction(text).replace("/", "-").replace("–", "-")
   (start, end) = hyphenated.cut('-')
   first = try start.trim().parse_digits(10)
   last = try (end else start).trim().parse_digits(10)

@@ -1,5 +1,6 @@
 // Dates as covers and citations give them, which is seldom to the day.
 import time { Date, YearMonth }
+import ./numeral
 
 // The days from `first` to `last`, including both.
 pub data Period { first: Date, last: Date } where first <= last
@@ -35,7 +36,8 @@ fn read_single(text: Str) -> Period? {
     return Period { first: month.first_day(), last: month.last_day() }
   }
 
-  if text.size != 4 { return none }
-  year = try text.parse_digits(10)
+  digits = numeral.without_zero_fraction(text)
+  if digits.size != 4 { return none }
+  year = try digits.parse_digits(10)
   Period { first: try Date.of(year, 1, 1), last: try Date.of(year, 12, 31) }
 }

@@ -12,6 +12,11 @@ test "a date that's malformed, impossible or backward is refused" {
     is none
 }
 
+test "a year may be written as a float, if it's whole" {
+  expect days_of("2024.0") == "2024-01-01/2024-12-31"
+  expect days_of(each("2024.5", "2024.03", "2024.10", "24.0", "2024-03.0")) is none
+}
+
 test "a period reads back from its text" (period: Period) {
   expect Period.read(period.text()) == period
 }
