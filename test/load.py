@@ -3,18 +3,14 @@
 
 An optional argument is the number of ordinary journals, each of which has 100 issues.
 """
-import json
-import os
 import select
-import socket
-import subprocess
 import sys
 import time
 
+from harness import MAX_CITATIONS, MAX_DATAGRAM, receive, running_server, send, write_catalog
+
 JOURNALS = int(sys.argv[1]) if len(sys.argv) > 1 else 2000
 SOURCES = [f"Source {number} ".ljust(100, "x") for number in range(20)]
-MAX_CITATIONS = 50
-MAX_DATAGRAM = 65_507
 
 
 def issues(first_year, volumes, per_volume):
@@ -29,7 +25,7 @@ def issues(first_year, volumes, per_volume):
     ]
 
 
-def write_catalog():
+def write_large_catalog():
     """Each ordinary journal has one source. All sources have the Weekly, with the same gaps."""
     quarterly = issues(1990, 25, 4)
     journals = [{"titles": [f"Journal {n}"], "issues": quarterly} for n in range(JOURNALS)]
@@ -41,22 +37,7 @@ def write_catalog():
         {"name": name, "holdings": [weekly] + held[at :: len(SOURCES)]}
         for at, name in enumerate(SOURCES)
     ]
-    institutions = [{"name": "U", "sources": SOURCES}]
-    with open("catalog.json", "w") as file:
-        file.write(json.dumps({"journals": journals, "sources": sources, "institutions": institutions}))
-
-
-def send(citations, size=0):
-    client = socket.socket(socket.AF_INET, socket.SOCK_DGRAM)
-    client.settimeout(30)
-    client.connect(("127.0.0.1", int(os.environ["PORT"])))
-    client.send(json.dumps({"institution": "U", "citations": citations}).ljust(size).encode())
-    return client
-
-
-def receive(client):
-    with client:
-        return json.loads(client.recv(MAX_DATAGRAM))
+    write_catalog(journals, sources)
 
 
 def ask_about(journals, size=0):
@@ -93,22 +74,13 @@ def timed(step):
 
 
 def main():
-    write_catalog()
-    address = f"127.0.0.1:{os.environ['PORT']}"
-    command = [os.environ["PROGRAM"], "--listen", address, "--catalog", "catalog.json"]
-    server = subprocess.Popen(command, stdout=subprocess.PIPE, text=True)
-
-    def start():
-        assert server.stdout.readline() == f"listening on {address}\n"
-
-    try:
-        for step in [start, largest_datagram, thousand_ordinary_requests, vaguest_request]:
+    write_large_catalog()
+    start = time.monotonic()
+    with running_server():
+        print(f"start: {time.monotonic() - start:.3f} s")
+        for step in [largest_datagram, thousand_ordinary_requests, vaguest_request]:
             timed(step)
         ordinary_request_passes_slow_ones()
-        server.terminate()
-        assert server.wait(10) == 0
-    finally:
-        server.kill()
 
 
 if __name__ == "__main__":
