@@ -67,7 +67,9 @@ fn sweep_for_dead_end(by_date: [Issue]) -> (Size, Size, Size)? {
 
   claim (result is none) == has_no_dead_end(by_date)
 
-  var start = 0
+  // These are the earlier issues whose dates haven't ended. A slice wouldn't do, since a long date,
+  // such as a cumulative index's, would keep all that follow it in the slice.
+  var unended = List<Issue>()
   for at, dated in by_date {
     invariant every a in by_date[..at] {
       every b in by_date {
@@ -75,29 +77,27 @@ fn sweep_for_dead_end(by_date: [Issue]) -> (Size, Size, Size)? {
       }
     }
 
-    invariant 0 <= start <= at
-    invariant every ended in by_date[..start] {
-      every later in by_date[at..] { ended.date.last < later.date.first }
+    invariant every issue in unended { by_date.has(issue) }
+    invariant every earlier in by_date[..at] {
+      unended.has(earlier) or every later in by_date[at..] { earlier.date.last < later.date.first }
     }
 
-    // The other two overlap this one's date, so they lie from `start` to `end`.
-    while by_date[start].date.last < dated.date.first {
-      invariant 0 <= start <= at
-      invariant every ended in by_date[..start] { ended.date.last < dated.date.first }
-
-      start += 1
-    }
-
+    // The other two overlap this one's date.
+    unended.retain(earlier => dated.date.first <= earlier.date.last)
     var end = at + 1
     while end < by_date.size and by_date[end].date.first <= dated.date.last { end += 1 }
-    prove every i, other in by_date {
-      if dated.date.overlaps(other.date) { start <= i < end }
+    nearby = (copy unended) + by_date[at..end]
+    prove every other in nearby { by_date.has(other) }
+    prove every other in by_date {
+      if dated.date.overlaps(other.date) { nearby.has(other) }
     }
 
-    if dead_end_among(by_date[start..end], dated) is some(found) { return found }
+    if dead_end_among(nearby, dated) is some(found) { return found }
     prove every b in by_date {
       every c in by_date { not is_dead_end(dated, b, c) }
     }
+
+    unended.push(dated)
   }
 
   none
