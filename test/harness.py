@@ -20,14 +20,14 @@ def write_catalog(journals, sources):
 
 def next_line(pipe, seconds):
     assert select.select([pipe], [], [], seconds)[0], f"the server was silent for {seconds} s"
-    return pipe.readline()
+    return pipe.readline().decode()
 
 
 @contextlib.contextmanager
 def running_server(seconds_to_start=60, **options):
     address = f"127.0.0.1:{os.environ['PORT']}"
     command = [os.environ["PROGRAM"], "--listen", address, "--catalog", "catalog.json"]
-    with subprocess.Popen(command, stdout=subprocess.PIPE, text=True, **options) as server:
+    with subprocess.Popen(command, stdout=subprocess.PIPE, bufsize=0, **options) as server:
         try:
             assert next_line(server.stdout, seconds_to_start) == f"listening on {address}\n"
             yield server
