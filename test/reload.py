@@ -41,5 +41,12 @@ def catalog_that_is_too_large():
     assert not reload_with(5000)
 
 
+def catalogs_of_every_size():
+    """Memory runs out while the file is read, decoded or checked, depending on its size."""
+    outcomes = [reload_with(round(100 * 1.5**step)) for step in range(15)]
+    assert outcomes[0] and not outcomes[-1], outcomes
+
+
 if __name__ == "__main__":
     catalog_that_is_too_large()
+    catalogs_of_every_size()
