@@ -33,8 +33,15 @@ fn Latest.set(edit self, take known: Frozen<Catalog>) { @known = known }
 
 shared port LatestCatalog = Latest { get, set }
 
-// Parses on another thread, so that requests are answered during a reload.
+// A catalog that doesn't fit in memory fails like any other bad one, and doesn't end the server.
 fn load_catalog(path: Path) -> Frozen<Catalog> {
+  tasks.isolated(() => read_catalog(path)) catch tasks.StopReport(stop) {
+    fail settings.invalid("--catalog", "{stop}")
+  }
+}
+
+// Parses on another thread, so that requests are answered during a reload.
+fn read_catalog(path: Path) -> Frozen<Catalog> {
   contents = io.read(path)
   parsed = cores.compute(() => Frozen.of(catalog_file.parse(contents))) catch e {
     fail settings.invalid("--catalog", "{e}")
