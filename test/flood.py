@@ -1,14 +1,20 @@
 #!/usr/bin/env python3
 """Checks that the built server answers ordinary requests while it has too many vague ones."""
+import json
+import os
+import select
+import subprocess
 import time
 
-from harness import MAX_CITATIONS, connect, receive, request_for, running_server, send, write_catalog
+from harness import MAX_CITATIONS, MAX_DATAGRAM
+from harness import connect, receive, request_for, running_server, send, write_catalog
 
 LOOKUP_SECONDS = 10
+NEEDS_ISSUE = {"status": "needs_detail", "detail": "issue"}
 
 
 def write_weekly():
-    """It has run for 200 years, and each of its sources lacks an issue of each."""
+    """It has run for 200 years, and each of its sources lacks every number 7."""
     issues = [
         {"date": f"{1820 + volume}-{1 + issue * 12 // 52:02}", "volume": volume + 1, "issue": issue + 1}
         for volume in range(200)
@@ -38,6 +44,34 @@ def thirty_vague_requests():
         keep_asking(LOOKUP_SECONDS)
 
 
+def replies_waiting(client):
+    replies = []
+    while select.select([client], [], [], 0)[0]:
+        replies.append(json.loads(client.recv(MAX_DATAGRAM)))
+    return replies
+
+
+def flood_of_every_kind():
+    """Its requests would take many minutes and gigabytes, if they were all worked on."""
+    kinds = [{}, {"date": "1820/2019"}, {"volume": "1-200"}, {"issue": "1-52"}, {"date": "1900/1949"}]
+    env = {**os.environ, "STET_MEMORY": "128M"}
+    with running_server(env=env, stderr=subprocess.DEVNULL), connect() as vague:
+        for sent in range(2000):
+            citation = {"journal": "Weekly", **kinds[sent % len(kinds)]}
+            vague.send(request_for([citation] * (1 + sent % MAX_CITATIONS), 1000))
+            if sent % 10 == 0:
+                expect_ordinary_answer()  # This also keeps the socket's buffer from overflowing.
+
+        # Some are answered, and the rest are dropped when their time is up.
+        keep_asking(LOOKUP_SECONDS + 1)
+        replies = replies_waiting(vague)
+        assert replies and all(answer == NEEDS_ISSUE for reply in replies for answer in reply["answers"])
+        assert receive(send([{"journal": "Weekly"}])) == {"answers": [NEEDS_ISSUE]}
+        keep_asking(2)
+        assert not replies_waiting(vague)
+
+
 if __name__ == "__main__":
     write_weekly()
     thirty_vague_requests()
+    flood_of_every_kind()
