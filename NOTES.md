@@ -33,3 +33,4 @@
 - A range's end could mean two places if its issues aren't listed together, or if two of them share a number. The exception is an end such as volumes `"1-2"`, which may take in the same number from each.
 - Walls that withhold the oldest issues (KBART's `R`) are refused.
 - A lookup that isn't finished in 10 s, or that arrives when too many are waiting, gets no reply.
+- A request is vague if its citations could mean over 5,000 issues in all. Vague ones are worked on two at a time, in a line with 256 places, and other requests go past that line.

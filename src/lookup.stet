@@ -43,6 +43,12 @@ pub fn answer(known: Catalog, asker: Institution, citation: Citation, today: Dat
   }
 }
 
+// Counts the issues that an answer has to weigh, which is what its time and memory go by.
+pub fn breadth(known: Catalog, citation: Citation) -> Int {
+  [journal] = known.journals_named(citation.journal) else return 0
+  known.journals[journal].issues.count(issue => citation.details.could_mean(issue))
+}
+
 fn answer_in(
   known: Catalog,
   asker: Institution,

@@ -6,10 +6,11 @@ import cli
 import cores
 import io
 import net
+import semaphore { Semaphore }
 import serving
 import settings
 import tasks
-import time
+import time { Date }
 import ./catalog { Catalog }
 import ./catalog_file
 import ./protocol
@@ -17,6 +18,10 @@ import ./protocol
 const max_datagram_size = 65_536
 const catalog_check_interval = 5s
 const lookup_timeout = 10s  // By then the client has given up.
+
+// This leaves ordinary requests half of the workers, even under a limit of 1,024 open files.
+const max_vague_requests = 256
+const max_vague_lookups = 2
 
 claim never uses Udp.reply except [handle_datagram]
 
@@ -32,6 +37,11 @@ fn Latest.get(self) -> Frozen<Catalog> { @known }
 fn Latest.set(edit self, take known: Frozen<Catalog>) { @known = known }
 
 shared port LatestCatalog = Latest { get, set }
+
+// A vague request takes a place in line, and waits there for its turn. So however many arrive, they
+// use little memory and don't crowd out ordinary ones.
+shared port VaguePlaces = Semaphore
+shared port VagueTurns = Semaphore
 
 // A catalog that doesn't fit in memory fails like any other bad one, and doesn't end the server.
 fn load_catalog(path: Path) -> Frozen<Catalog> {
@@ -70,6 +80,11 @@ fn next_datagram(socket: net.Socket) -> tasks.Next<Datagram> {
   }
 }
 
+// Pauses for other requests, and fails if too much work is waiting.
+inline fn look_up(known: Catalog, request: [u8], today: Date) -> Text? {
+  serving.yielding_in_own_task(may_refuse: true, () => protocol.respond(known, request, today))
+}
+
 fn handle_datagram(socket: net.Socket, datagram: Datagram) {
   // A forged sender gets at most one datagram, of at most three times the size.
   claim Udp.reply.calls.size <= 1
@@ -88,13 +103,15 @@ fn handle_datagram(socket: net.Socket, datagram: Datagram) {
   known = LatestCatalog.get()
   today = time.date(Clock.now())
 
-  // Vague citations of a long run can take a while, so a lookup pauses for other requests. Under
-  // overload it's dropped, as the network might have dropped it.
+  // Under overload a lookup is dropped, as the network might have dropped it.
   response = tasks.limit_waits(lookup_timeout, () => {
-    serving.yielding_in_own_task(
-      may_refuse: true,
-      () => protocol.respond(known.value, datagram.bytes, today),
-    )
+    if protocol.is_vague(known.value, datagram.bytes) {
+      semaphore.with_permit(VaguePlaces, timeout: 0s, () => {
+        semaphore.with_permit(VagueTurns, () => look_up(known.value, datagram.bytes, today))
+      })
+    } else {
+      look_up(known.value, datagram.bytes, today)
+    }
   }) catch stop {
     return Log.line("dropped a request: {stop}")
   }
@@ -130,7 +147,9 @@ fn main() -> u8 {
 
   port = LocalPort.of_socket(socket) else panic("a socket that listens has a port")
   Console.line("listening on {options.listen.line_with_port(port)}")
-  with LatestCatalog = Latest { known } {
+  with LatestCatalog = Latest { known },
+      VaguePlaces = Semaphore.new(max_vague_requests),
+      VagueTurns = Semaphore.new(max_vague_lookups) {
     was_told_to_stop = tasks.cancel_when(
       () => serve(socket),
       () => tasks.cancel_when(() => { _ = Signal.wait_for_term() }, () => watch_catalog(path)),

@@ -2,6 +2,7 @@
 import server/scenarios {
   checkpoint, move_clock, reload_config, run_command, send_sigterm, udp_connect_to, write_bytes,
 }
+import ./samples { annual_catalog }
 
 with scenarios
 
@@ -103,5 +104,21 @@ test "clients that ask during a reload each get their own reply, from one catalo
     for at, client in clients {
       expect ["Print Stacks", "Annex"].any(source => replies[at] == available_twice(client, source))
     }
+  })
+}
+
+test "clients that send vague requests together are each answered" {
+  clients = ["a", "b", "c", "d"]
+  citations = List.filled(50, `{"journal":"Annual"}`).join(",")
+  answers = List.filled(50, `{"status":"available","source":"S"}`).join(",")
+  with_server(() => {
+    set_clock("2027-01-07T12:00:00Z")
+    reload_config([("catalog.json", annual_catalog(101).into_bytes())])
+    for client in clients { udp_connect_to(client, scenarios.port) }
+    replies = simulate(only: [], () => tasks.map(clients, client => {
+      send(client, `{"institution":"Northfield","citations":[` + citations + "]}")
+    }))
+
+    expect replies.all(reply => reply == `{"answers":[` + answers + "]}")
   })
 }

@@ -8,6 +8,9 @@ import ./lookup { Answer, Citation }
 
 const max_citations = 50
 
+// This lets each citation give only the year of a weekly, and takes a few milliseconds.
+const max_ordinary_breadth = 100 * max_citations
+
 // A sender's address can be forged, so large replies to small requests could flood someone else.
 // This is the ratio that QUIC allows for an address that it hasn't checked.
 const max_amplification = 3
@@ -79,6 +82,21 @@ pub fn respond(known: Catalog, datagram: [u8], today: Date) -> Text? {
   if refusal.size <= allowance { refusal } else { none }
 }
 
+// Returns whether a request's citations could mean so many issues that it may be slow to answer.
+pub fn is_vague(known: Catalog, datagram: [u8]) -> Bool {
+  request = json.decode<Request>(datagram) catch _ { return false }
+  if request.citations.size > max_citations { return false }
+
+  var breadth = 0
+  for raw in request.citations {
+    citation = read_citation(raw) catch _ { continue }
+    breadth += lookup.breadth(known, citation)
+    if breadth > max_ordinary_breadth { return true }
+  }
+
+  false
+}
+
 fn full_reply(known: Catalog, datagram: [u8], today: Date) -> Reply? {
   claim if json.decode<Envelope>(datagram) fails _ {
     result is none
@@ -136,12 +154,16 @@ fn answer_citation(
     result.status == :invalid
   }
 
-  cited = json.decode_strict<CitationJson>(raw.text(), ignores_unknown_names: true) catch e {
+  citation = read_citation(raw) catch e {
     return AnswerJson { status: :invalid, reason: explain(e) }
   }
 
-  citation = Citation { journal: cited.journal, details: cited.details.value }
   answer_json(lookup.answer(known, asker, citation, today))
+}
+
+fn read_citation(raw: json.RawJson) -> Citation {
+  cited = json.decode_strict<CitationJson>(raw.text(), ignores_unknown_names: true)
+  Citation { journal: cited.journal, details: cited.details.value }
 }
 
 // What a client that follows README.md takes an answer to say, or none if its fields don't add up.

@@ -1,5 +1,5 @@
 import ./catalog_file
-import ./samples { day }
+import ./samples { annual_catalog, day }
 
 const demo: [u8] = embed "../demo/catalog.json"
 
@@ -180,4 +180,16 @@ test "the longest reply fits in a datagram" {
     .replace(`"q"`, json.quote(name))
   sent = try respond(known, request.pad_end(65_507), day("2027-01-07"))
   expect sent.count("available_on") == 50 and sent.size <= 65_507
+}
+
+test "a request is vague if its citations could mean over 5,000 issues in all" {
+  known = catalog_file.parse(annual_catalog(101))
+  century = List.filled(49, `{"journal":"Annual","date":"1800/1899"}`)
+  expect not is_vague(known, request_for(century + [century[0]]))
+  expect is_vague(known, request_for(century + [`{"journal":"Annual"}`]))
+}
+
+test "a malformed citation doesn't hide the vague ones after it" {
+  known = catalog_file.parse(annual_catalog(200))
+  expect is_vague(known, request_for([`{}`] + List.filled(49, `{"journal":"Annual"}`)))
 }

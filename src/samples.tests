@@ -33,3 +33,13 @@ pub fn awkward_run() -> List<Issue> {
     ("2022-03", "1", "1"),
   ])
 }
+
+// Makes a catalog whose journal, Annual, has this many yearly issues, all open to Northfield.
+pub fn annual_catalog(size: Size) -> Text {
+  run = List.filled_by(size, at => `{"date":` + "{1800 + at}}")
+  `{"journals":[{"titles":["Annual"],"issues":[`
+    + run.join(",")
+    + "]}],"
+    + `"sources":[{"name":"S","holdings":[{"journal":"Annual"}]}],`
+    + `"institutions":[{"name":"Northfield","sources":["S"]}]}`
+}
