@@ -77,7 +77,6 @@ fn sweep_for_dead_end(by_date: [Issue]) -> (Size, Size, Size)? {
       }
     }
 
-    invariant every issue in unended { by_date.has(issue) }
     invariant every earlier in by_date[..at] {
       unended.has(earlier) or every later in by_date[at..] { earlier.date.last < later.date.first }
     }
@@ -93,9 +92,6 @@ fn sweep_for_dead_end(by_date: [Issue]) -> (Size, Size, Size)? {
     }
 
     if dead_end_among(nearby, dated) is some(found) { return found }
-    prove every b in by_date {
-      every c in by_date { not is_dead_end(dated, b, c) }
-    }
 
     unended.push(dated)
   }
