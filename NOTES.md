@@ -5,6 +5,8 @@
 - **Does a title say which years are meant?** We say no, since databases often cite old issues by a new title and the reverse. Any title or ISSN stands for the journal's whole run, in a citation and in a holding. Journals that merge or split are separate journals.
 - **What if some of the issues that a citation could mean are open, and others are embargoed?** We ask for a detail. A date would tell the reader to wait for an article that may be open now.
 - **How is an unnumbered issue cited, if another has its date and volume?** It can't be, since a citation with no `issue` could mean either. So we refuse the catalog until that issue has a name, which its readers then have to cite. The alternative is a way for citations and holdings to say "it has no number", which would change the protocol.
+- **What do `"52/1"`, `"2019/20"` and `"3/2020"` mean as a volume or an issue?** A pair that rises is a range, so the last is every number from 3 to 2020. Any other pair is a name, which neither of its numbers finds. So "2021, issue 52" can be called available when a double issue "52/1" that runs into 2021 is missing. The alternative is to let either number find it, but `"10/1"` and `"10/2"`, as parts of one volume, would then mean each other.
+- **Should the other details choose between journals that share a title?** We always ask for the ISSN, even if only one of them has the cited volume, since the other's list of issues may lag. The alternative is to answer when just one fits, which would help readers whose citation has no ISSN.
 - **Who may ask?** The spec has no sign-in, so anyone who can reach the port may ask about any institution.
 
 ## Rules that must always hold
@@ -23,8 +25,8 @@
 - A citation whose details contradict each other is an unknown issue. We don't guess which one is wrong.
 - A detail that's null counts as unknown, and one that's blank is invalid.
 - A year, volume or issue is the same number with `.0` after it. A volume or issue with any other fraction, or with an exponent, is a name.
-- Either number of a double issue finds it. An issue that has no number never fits a citation that has one.
-- Where an issue's date is vague, doubt counts against access: a range has to contain all of it, a gap need only touch it, and an embargo counts from its last day.
+- Either number of a double issue finds it, if it's written in rising order, as `"3-4"` or `"3/4"`. `"3 & 4"` is a name. An issue that has no number never fits a citation that has one.
+- Where an issue's date is vague, doubt counts against access: a range has to contain all of it, a gap need only touch it, and an embargo counts from its last day, even `P0D`.
 - An issue that's listed ahead of its date is reported as embargoed until that date begins, even if its source has no embargo.
 - A range of volumes or issues follows the order in which the catalog lists them, and not their numbers.
 - Several holdings of one source count together. Two sources that each cover a part don't.

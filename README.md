@@ -36,6 +36,8 @@ The reply's `answers` are in the order of the citations.
 | `unknown_journal`, `unknown_issue` | The catalog lists nothing that fits | |
 | `invalid` | The citation is malformed | `reason` |
 
+To give an ISSN that's asked for, send it as the `journal`. There's no `issn` field.
+
 A refused request gets an `error` in place of answers: `unknown_institution`, `too_many_citations`, `bad_request` with a `reason`, or `needs_padding`. That last keeps a forged request from flooding someone else. Add spaces until the request has `pad_to` bytes, and send it again. A datagram gets no reply unless it's a JSON object that has `citations`.
 
 ## The catalog
@@ -47,9 +49,9 @@ It's one JSON file, and demo/catalog.json shows every part.
   - `embargo`, as in KBART. `P1Y` withholds this calendar year, `P6M` this month and the five before it, and `P30D` today and the 29 days before it.
 - **`institutions`** have a `name`, and `sources` with the most preferred first.
 
-The server reloads the file when it changes, or on SIGHUP. Replace it by renaming a new one over it. A mistake is logged with its place in the file, and the last good catalog stays in use. At the start, it ends the server with code 2.
+The server reloads the file when it changes, or on SIGHUP. Replace it by renaming a new one over it. A mistake is logged with its place in the file, and the last good catalog stays in use, as it does if the new one doesn't fit in memory. At the start, either ends the server with code 2.
 
-With 50,000 journals and 5 million issues, the server started in 6 s and held 0.7 GB, or 2.3 GB at the peak of a reload. A request of ten citations took 0.2 ms.
+With 50,000 journals and 5 million issues, the server started in 6 s and held 0.7 GB, or 2.3 GB at the peak of a reload, which a memory limit of 3 GB allowed. A request of ten citations took 0.2 ms.
 
 ## What's proved, and what's only tested
 Proved of each citation that names one journal, against the catalog's issues and the institution's own sources:
@@ -72,7 +74,8 @@ The proofs start from decoded JSON, and say nothing of a lookup that's dropped. 
 - Reading dates, numbers, ISSNs and embargoes from text, which spellings are the same name, and the names of the JSON's fields and statuses.
 - The catalog's other checks, such as that a range's end is one place, and that a sound catalog passes them.
 - Which of several helpful details helps most.
-- That the server does reply, that the longest reply fits in a datagram, reloading, and the server under load. No test checks that a lookup is dropped after 10 s or under overload.
+- That the server does reply, that the longest reply fits in a datagram, reloading, and how long a catalog takes to load.
+- That ordinary requests are answered during a flood of vague ones, which are dropped after 10 s. No test floods the server with ordinary requests.
 
 Whole requests, from the catalog's text to the reply's, are also compared with a separate model, on drawn catalogs with irregular issues and every kind of holding.
 
