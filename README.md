@@ -51,7 +51,7 @@ It's one JSON file, and demo/catalog.json shows every part.
 
 The server reloads the file when it changes, or on SIGHUP. Replace it by renaming a new one over it. A mistake is logged with its place in the file, and the last good catalog stays in use, as it does if the new one doesn't fit in memory. At the start, either ends the server with code 2.
 
-With 50,000 journals and 5 million issues, the server started in 6 s and held 0.7 GB, or 2.3 GB at the peak of a reload, which a memory limit of 3 GB allowed. A request of ten citations took 0.2 ms.
+With 50,000 journals and 5 million issues, the server started in 6 s and held 0.7 GB, or 2.3 GB at the peak of a reload, which fitted under a memory limit of 4 GB but not of 3 GB. A request of ten citations took 0.2 ms.
 
 ## What's proved, and what's only tested
 Proved of each citation that names one journal, against the catalog's issues and the institution's own sources:
