@@ -1,5 +1,5 @@
 import ./catalog_file
-import ./samples { annual_catalog, day }
+import ./samples { annual_catalog, catalog_of, day }
 
 const demo: [u8] = embed "../demo/catalog.json"
 
@@ -192,4 +192,44 @@ test "a request is vague if its citations could mean over 5,000 issues in all" {
 test "a malformed citation doesn't hide the vague ones after it" {
   known = catalog_file.parse(annual_catalog(200))
   expect is_vague(known, request_for([`{}`] + List.filled(49, `{"journal":"Annual"}`)))
+}
+
+// Returns the JSON of Northfield's answer to a citation of the journal J, on 2027-01-08.
+fn answer_from(file: Str, details: Str) -> Text? {
+  request = request_for([`{"journal":"J",` + details + "}"])
+  sent = try respond(catalog_file.parse(file), request, day("2027-01-08"))
+  sent.trim_prefix(`{"id":"q","answers":[`).trim_suffix("]}")
+}
+
+const available = `{"status":"available","source":"S"}`
+const not_held = `{"status":"not_held"}`
+const unknown_issue = `{"status":"unknown_issue"}`
+
+fn needs(detail: Str) -> Text { `{"status":"needs_detail","detail":"` + detail + `"}` }
+
+test "a missing double issue that runs into the new year is found by either number" {
+  covers: List<Text> = [
+    `{"date":"2020-12-21","issue":51}`,
+    `{"date":"2020-12-28/2021-01-04","issue":"52/1"}`,
+    `{"date":"2021-01-11","issue":2}`,
+    `{"date":"2021-12-27","issue":52}`,
+  ]
+  weekly = catalog_of("J", covers, [`"missing":[{"date":"2020-12-28"}]`])
+  expect answer_from(weekly, `"date":2021,"issue":52`) == needs("date")
+  expect answer_from(weekly, `"date":2021,"issue":1`) == not_held
+  expect answer_from(weekly, `"date":2021,"issue":"52-1"`) == not_held
+  expect answer_from(weekly, `"date":2020,"issue":52`) == not_held
+  expect answer_from(weekly, `"date":"2021-12","issue":52`) == available
+}
+
+test "the parts of one number don't mean each other" {
+  covers: List<Text> = [
+    `{"date":"2020-10-01","issue":"10/1"}`,
+    `{"date":"2020-10-15","issue":"10/2"}`,
+  ]
+  parts = catalog_of("J", covers, [`"missing":[{"issue":"10/2"}]`])
+  expect answer_from(parts, `"issue":"10/1"`) == available
+  expect answer_from(parts, `"issue":"10/2"`) == not_held
+  expect answer_from(parts, `"issue":10`) == needs("issue")
+  expect answer_from(parts, `"issue":5`) == unknown_issue
 }

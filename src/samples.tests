@@ -34,12 +34,21 @@ pub fn awkward_run() -> List<Issue> {
   ])
 }
 
+// Makes a catalog of one journal, which Northfield has from the source S. `terms` are the other
+// members of that holding.
+pub fn catalog_of(title: Str, covers: [Text], terms: [Str]) -> Text {
+  `{"journals":[{"titles":["`
+    + title
+    + `"],"issues":[`
+    + covers.join(",")
+    + `]}],"sources":[{"name":"S","holdings":[{`
+    + terms.map(term => "{term},").join("")
+    + `"journal":"`
+    + title
+    + `"}]}],"institutions":[{"name":"Northfield","sources":["S"]}]}`
+}
+
 // Makes a catalog whose journal, Annual, has this many yearly issues, all open to Northfield.
 pub fn annual_catalog(size: Size) -> Text {
-  run = List.filled_by(size, at => `{"date":` + "{1800 + at}}")
-  `{"journals":[{"titles":["Annual"],"issues":[`
-    + run.join(",")
-    + "]}],"
-    + `"sources":[{"name":"S","holdings":[{"journal":"Annual"}]}],`
-    + `"institutions":[{"name":"Northfield","sources":["S"]}]}`
+  catalog_of("Annual", List.filled_by(size, at => `{"date":` + "{1800 + at}}"), [])
 }
