@@ -54,14 +54,43 @@ fn tag(edit rng: Rng, number: Int) -> Tag? {
   }
 }
 
+fn joined(edit rng: Rng, parts: [Text]) -> Text {
+  parts.join(one_of(edit rng, ["/", "-", "–", " / "]))
+}
+
+fn falling_numbers(edit rng: Rng, number: Int) -> List<Text> {
+  first = number + rng.between(1, 2)
+  ["{first}", "{rng.between(1, first - 1)}"]
+}
+
+fn volume_tag(edit rng: Rng, number: Int) -> Tag? {
+  match rng.below(12) {
+    0 => {
+      name = joined(edit rng, falling_numbers(edit rng, number))
+      Tag { text: name, parts: [name] }
+    }
+    else => tag(edit rng, number)
+  }
+}
+
+fn issue_tag(edit rng: Rng, number: Int) -> Tag? {
+  match rng.below(12) {
+    0..=2 => {
+      parts = falling_numbers(edit rng, number)
+      Tag { text: joined(edit rng, parts), parts, falls: true }
+    }
+    else => tag(edit rng, number)
+  }
+}
+
 // Returns a run that may be unsound. Its volumes sometimes start again at 1.
 pub fn any_run(edit rng: Rng, size: Size) -> List<Cover> {
   var run = List<Cover>(), month = 3, volume = 1, number = 1
   for _ in 0..size {
     run.push(Cover {
       date: stamp(edit rng, month),
-      volume: tag(edit rng, volume),
-      issue: tag(edit rng, number),
+      volume: volume_tag(edit rng, volume),
+      issue: issue_tag(edit rng, number),
     })
 
     month = max(0, month + one_of(edit rng, [-3, 0, 1, 3, 6, 8, 12]))
@@ -97,7 +126,8 @@ pub fn glimpse(edit rng: Rng, cover: Cover) -> Cover {
 }
 
 fn glimpse_of_tag(edit rng: Rng, printed: Tag?) -> Tag? {
-  whole = try printed
+  var whole = copy try printed
+  if whole.falls { whole.text = joined(edit rng, whole.parts) }
   part = one_of(edit rng, whole.parts)
   one_of(edit rng, [none, none, whole, Tag { text: part, parts: [part] }])
 }
@@ -109,8 +139,8 @@ fn details(edit rng: Rng, run: [Cover]) -> Cover {
   (volume, number) = (rng.between(1, 3), rng.between(1, 3))
   glimpse(edit rng, Cover {
     date: stamp(edit rng, month),
-    volume: tag(edit rng, volume),
-    issue: tag(edit rng, number),
+    volume: volume_tag(edit rng, volume),
+    issue: issue_tag(edit rng, number),
   })
 }
 

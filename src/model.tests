@@ -6,7 +6,8 @@ import time { Date }
 pub data Stamp { text: Text, first: Date, last: Date }
 
 // A volume or an issue, with all that it answers to. So "3-4" has the parts "3" and "4".
-pub data Tag { text: Text, parts: List<Text> }
+// `falls` is for an issue such as "52/1".
+pub data Tag { text: Text, parts: List<Text>, falls: Bool = false }
 
 // What an issue's cover, a citation or the end of a range says.
 pub data Cover { date: Stamp? = none, volume: Tag? = none, issue: Tag? = none }
@@ -25,7 +26,12 @@ pub fn Cover.adding(self, question: Str, meant: Cover) -> Cover {
 
 fn tag_fits(cited: Tag?, printed: Tag?) -> Bool {
   wanted = cited else return true
-  printed is some(tag) and tag.parts.any(part => wanted.parts.has(part))
+  tag = printed else return false
+  if wanted.falls { tag.parts == wanted.parts } else { share_a_part(wanted, tag) }
+}
+
+fn share_a_part(a: Tag?, b: Tag?) -> Bool {
+  a is some(one) and b is some(other) and one.parts.any(part => other.parts.has(part))
 }
 
 pub fn Cover.stamp(self) -> read Stamp { @date else panic("an issue has a date") }
@@ -92,7 +98,8 @@ fn Deal.lost(self) -> List<Stretch> {
   @gaps + @missing.map(cover => Stretch { from: cover, to: cover })
 }
 
-// An end that names issues has to name some, all together, and no number twice.
+// An end that names issues has to name some, all together, and no number twice. "10/1" and "10/2"
+// only count as that if the end gives an issue.
 fn Cover.is_one_place(self, run: [Cover]) -> Bool {
   if not @names_issues() { return true }
   first = run.find_where(cover => @fits(cover)) else return false
@@ -101,7 +108,8 @@ fn Cover.is_one_place(self, run: [Cover]) -> Bool {
   named.all(cover => @fits(cover)) and every at, a in named {
     named[..at].all(b => {
       a.issue is none
-        or not tag_fits(a.issue, b.issue)
+        or not share_a_part(a.issue, b.issue)
+        or (@issue is none and not tag_fits(a.issue, b.issue) and not tag_fits(b.issue, a.issue))
         or (@volume is not none and not tag_fits(a.volume, b.volume))
     })
   }
