@@ -5,7 +5,7 @@
 - **Does a title say which years are meant?** We say no, since databases often cite old issues by a new title and the reverse. Any title or ISSN stands for the journal's whole run, in a citation and in a holding. Journals that merge or split are separate journals.
 - **What if some of the issues that a citation could mean are open, and others are embargoed?** We ask for a detail. A date would tell the reader to wait for an article that may be open now.
 - **How is an unnumbered issue cited, if another has its date and volume?** It can't be, since a citation with no `issue` could mean either. So we refuse the catalog until that issue has a name, which its readers then have to cite. The alternative is a way for citations and holdings to say "it has no number", which would change the protocol.
-- **What do `"52/1"`, `"2019/20"` and `"3/2020"` mean as a volume or an issue?** A pair that rises is a range, so the last is every number from 3 to 2020. Any other pair is a name, which neither of its numbers finds. So "2021, issue 52" can be called available when a double issue "52/1" that runs into 2021 is missing. The alternative is to let either number find it, but `"10/1"` and `"10/2"`, as parts of one volume, would then mean each other.
+- **Is a volume that has both issue 1 and a closing `"52/1"` one place?** We say no, since two of its issues share a number. So a holding that ends at just that volume is refused until the end has a date or an issue too. Accepting it would spare the operator that, but would miss a journal that started again at 1.
 - **Should the other details choose between journals that share a title?** We always ask for the ISSN, even if only one of them has the cited volume, since the other's list of issues may lag. The alternative is to answer when just one fits, which would help readers whose citation has no ISSN.
 - **Who may ask?** The spec has no sign-in, so anyone who can reach the port may ask about any institution.
 
@@ -17,6 +17,7 @@
 5. I get one answer for each citation, in the order that I sent them, even if some are malformed.
 6. I get the same answer whichever of a journal's titles or ISSNs I cite, unless another journal has that title too.
 7. I'm only asked for a detail that tells the possible issues apart, and that my issue has. If I give each detail that I'm asked for, I get an answer.
+8. If either number of a double issue fits my citation, I'm only told that it's available if that issue is.
 
 ## Other rules
 - Today is the date in UTC, for every institution.
@@ -25,14 +26,15 @@
 - A citation whose details contradict each other is an unknown issue. We don't guess which one is wrong.
 - A detail that's null counts as unknown, and one that's blank is invalid.
 - A year, volume or issue is the same number with `.0` after it. A volume or issue with any other fraction, or with an exponent, is a name.
-- Either number of a double issue finds it, if it's written in rising order, as `"3-4"` or `"3/4"`. `"3 & 4"` is a name. An issue that has no number never fits a citation that has one.
+- A pair of numbers is joined by a hyphen, a slash or an en dash, so `"3 & 4"` is a name. So is a volume whose numbers fall, such as `"2019/20"`.
+- An issue that has no number never fits a citation that has one.
 - Where an issue's date is vague, doubt counts against access: a range has to contain all of it, a gap need only touch it, and an embargo counts from its last day, even `P0D`.
 - An issue that's listed ahead of its date is reported as embargoed until that date begins, even if its source has no embargo.
 - A range of volumes or issues follows the order in which the catalog lists them, and not their numbers.
 - Several holdings of one source count together. Two sources that each cover a part don't.
 - A catalog is refused if it has an unknown field or name, an issue that's wholly older than any that's listed ahead of it, a dead end, a gap with no issue in it, or a range that's backward or whose end could mean two places. Only a date can end a range beyond the issues that are listed.
 - A dead end is two issues of which one's whole cover could also mean the other, or three for which each detail would leave the reader of one unable to rule out another.
-- A range's end could mean two places if its issues aren't listed together, or if two of them share a number. The exception is an end such as volumes `"1-2"`, which may take in the same number from each.
+- A range's end could mean two places if its issues aren't listed together, or if two of them share a number. But an end such as volumes `"1-2"` may take in the same number from each, and one that gives no issue may take in different falling pairs, such as `"10/1"` and `"10/2"`.
 - Walls that withhold the oldest issues (KBART's `R`) are refused.
 - A lookup that isn't finished in 10 s, or that arrives when too many are waiting, gets no reply.
 - A request is vague if its citations could mean over 5,000 issues in all. Vague ones are worked on two at a time, in a line with 256 places, and other requests go past that line.

@@ -25,6 +25,8 @@ A citation has a `journal`, which is any title or ISSN that the journal has had.
 - `date`: `2026`, `"2026-03"`, `"2026-03-15"`, or a range such as `"2025-12/2026-02"`
 - `volume` and `issue`: a number, a range such as `"3-4"`, or a name such as `"Suppl 1"`
 
+An issue whose two numbers fall, such as `"52/1"`, is found by either number, by a range that includes either, and by the same pair. A citation of such a pair finds only that pair, so `"10/1"` never means `"10/2"` or 10. A holding's ends, gaps and missing issues find issues in the same way.
+
 The reply's `answers` are in the order of the citations.
 
 | `status` | Meaning | With |

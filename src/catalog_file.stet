@@ -7,6 +7,7 @@ import time { Date }
 import ./catalog { Catalog, Institution, JournalId, Source, SourceId }
 import ./embargo { Embargo }
 import ./holding { Holding }
+import ./issue_label { IssueLabel }
 import ./issues { Details, Issue }
 import ./journal { Journal }
 import ./label { Label }
@@ -28,7 +29,7 @@ data CatalogEntry is Json {
 data JournalEntry { titles: List<Name>, issns: List<Issn> = [], issues: List<IssueEntry> = [] }
   where not titles.is_empty(), "needs a title"
 
-data IssueEntry { date: Period, volume: Label?, issue: Label? }
+data IssueEntry { date: Period, volume: Label?, issue: IssueLabel? }
 data SourceEntry { name: SourceName, holdings: List<HoldingEntry> }
 
 data HoldingEntry {

@@ -2,7 +2,7 @@
 import time { Date }
 import ./access
 import ./holding { Offer }
-import ./issues { Details, Issue, agrees }
+import ./issues { Details, Issue, number_agrees, volume_agrees }
 
 // Of two details that help equally, we ask for the one that's listed first.
 pub type Detail = volume | issue | date
@@ -22,8 +22,8 @@ pub fn Detail.rules_out(self, meant: Issue, other: Issue) -> Bool {
   claim result == not @of(meant).could_mean(other)
 
   match self {
-    :volume => not agrees(meant.volume, other.volume)
-    :issue => not agrees(meant.number, other.number)
+    :volume => not volume_agrees(meant.volume, other.volume)
+    :issue => not number_agrees(meant.number, other.number)
     :date => not meant.date.overlaps(other.date)
   }
 }

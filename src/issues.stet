@@ -1,14 +1,15 @@
 // A journal's issues, and which of them a citation could mean.
 import json { Json }
 import time { Date }
+import ./issue_label { IssueLabel }
 import ./label { Label }
 import ./period { Period }
 
 // `position` counts the journal's issues in order of publication, under all of its titles.
-pub data Issue { position: Size, date: Period, volume: Label?, number: Label? }
+pub data Issue { position: Size, date: Period, volume: Label?, number: IssueLabel? }
 
 // Whatever a citation knows of its issue.
-pub data Details { date: Period? = none, volume: Label? = none, issue: Label? = none }
+pub data Details { date: Period? = none, volume: Label? = none, issue: IssueLabel? = none }
 pub Details is Json
 
 pub fn Details.could_mean(self, issue: Issue) -> Bool {
@@ -18,7 +19,9 @@ pub fn Details.could_mean(self, issue: Issue) -> Bool {
       any day: Date { cited.has(day) and issue.date.has(day) }
     })
       and (if @volume is some(cited) { issue.volume is some(printed) and printed.matches(cited) })
-      and (if @issue is some(cited) { issue.number is some(printed) and printed.matches(cited) }))
+      and (if @issue is some(cited) {
+        issue.number is some(printed) and printed.answers_to(cited)
+      }))
 
   // A citation that's copied from an issue's cover, in whole or in part, finds that issue.
   claim if (@date is none or @date == issue.date)
@@ -28,14 +31,19 @@ pub fn Details.could_mean(self, issue: Issue) -> Bool {
   }
 
   if @date is some(date) and not date.overlaps(issue.date) { return false }
-  agrees(@volume, issue.volume) and agrees(@issue, issue.number)
+  volume_agrees(@volume, issue.volume) and number_agrees(@issue, issue.number)
+}
+
+pub fn volume_agrees(cited: Label?, printed: Label?) -> Bool {
+  wanted = cited else return true
+  printed is some(label) and label.overlaps(wanted)
 }
 
 // An issue with no number doesn't agree with a cited one. Otherwise an unnumbered supplement would
 // stand in for any issue that the catalog lacks.
-pub fn agrees(cited: Label?, printed: Label?) -> Bool {
+pub fn number_agrees(cited: IssueLabel?, printed: IssueLabel?) -> Bool {
   wanted = cited else return true
-  printed is some(label) and label.overlaps(wanted)
+  printed is some(label) and label.is_found_by(wanted)
 }
 
 pub fn Details.candidates(self, run: [Issue]) -> List<Issue> {

@@ -1,4 +1,4 @@
-// What a volume or an issue is called.
+// What a volume is called. issue_label builds on it.
 import ./names
 import ./numeral
 
@@ -52,9 +52,13 @@ pub Label is FromText {
 }
 
 fn read_numbers(text: Str) -> Label? {
+  (first, last) = try read_ends(text)
+  if first <= last { :numbers(Numbers { first, last }) } else { none }
+}
+
+// Returns two numbers in the order that they're written, or a single number twice.
+pub fn read_ends(text: Str) -> (Int, Int)? {
   hyphenated = numeral.without_zero_fraction(text).replace("/", "-").replace("–", "-")
   (start, end) = hyphenated.cut('-')
-  first = try start.trim().parse_digits(10)
-  last = try (end else start).trim().parse_digits(10)
-  if first <= last { :numbers(Numbers { first, last }) } else { none }
+  (try start.trim().parse_digits(10), try (end else start).trim().parse_digits(10))
 }

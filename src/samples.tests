@@ -1,5 +1,6 @@
 // Short ways to write the values that several modules' tests need. "" leaves a detail out.
 import time { Date }
+import ./issue_label { IssueLabel }
 import ./issues { Details, Issue }
 import ./label { Label }
 import ./period { Period }
@@ -7,7 +8,7 @@ import ./period { Period }
 pub fn day(text: Str) -> Date { Date.parse(text) else panic("that isn't a day") }
 
 pub fn cite(date: Str, volume: Str = "", issue: Str = "") -> Details {
-  Details { date: Period.read(date), volume: Label.read(volume), issue: Label.read(issue) }
+  Details { date: Period.read(date), volume: Label.read(volume), issue: IssueLabel.read(issue) }
 }
 
 // Makes a journal's issues from their dates, volumes and numbers.
@@ -18,7 +19,7 @@ pub fn run_of(covers: [(Str, Str, Str)]) -> List<Issue> {
       position,
       date: Period.read(date) else panic("that isn't a date"),
       volume: Label.read(volume),
-      number: Label.read(number),
+      number: IssueLabel.read(number),
     }
   })
 }

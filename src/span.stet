@@ -1,6 +1,6 @@
 // A stretch of a journal's run, such as a subscription's range or a gap in it.
 import time { Date }
-import ./issues { Details, Issue, agrees }
+import ./issues { Details, Issue, volume_agrees }
 
 // A span includes its bounds. A volume or an issue becomes a position, since its number may be used
 // again after a renaming, and its name has no order.
@@ -127,12 +127,20 @@ fn extent(details: Details, run: [Issue]) -> Span fails SpanError {
 fn repeats_a_number(bound: Details, named: [Issue]) -> Bool {
   volumes = named.group_by(issue => if bound.volume is none { none } else { issue.volume })
   volumes.any((volume, these) => {
-    volumes.any((other, those) => agrees(volume, other) and share_a_number(these, those))
+    volumes.any((other, those) => {
+      volume_agrees(volume, other) and share_a_number(bound, these, those)
+    })
   })
 }
 
-fn share_a_number(these: [Issue], those: [Issue]) -> Bool {
+// Parts such as 10/1 and 10/2 can't mean each other, so a whole volume may take in both. But a
+// bound at issue 10 could be at either.
+fn share_a_number(bound: Details, these: [Issue], those: [Issue]) -> Bool {
   these.any(a => {
-    a.number is not none and those.any(b => a.position != b.position and agrees(a.number, b.number))
+    a.number is some(number) and those.any(b => {
+      a.position != b.position
+        and b.number is some(other)
+        and if bound.issue is none { other.is_found_by(number) } else { other.overlaps(number) }
+    })
   })
 }

@@ -53,3 +53,19 @@ test "a bound may be a range of volumes" {
   expect between(cite("", "1-2"), cite("", "1-2"), run)
     == Span { from: :position(0), to: :position(1) }
 }
+
+test "either number of a falling pair is a bound, unless another issue has it too" {
+  run = run_of([("2020", "1", "51"), ("2020/2021", "1", "52/1"), ("2021", "2", "52")])
+  end = cite("", "", each("1", "52-1"))
+  expect between(end, end, run) == Span { from: :position(1), to: :position(1) }
+  expect between(cite("", "", "52"), cite(""), run) fails :ambiguous
+
+  wrapped = run_of([("2020-01", "1", "1"), ("2020-12", "1", "52/1")])
+  expect between(cite("", "1", each("", "1")), cite(""), wrapped) fails :ambiguous
+}
+
+test "a volume takes in the parts of a number, but that number could mean either" {
+  run = run_of([("2020", "1", "10/1"), ("2020", "1", "10/2")])
+  expect between(cite("", "1"), cite("", "1"), run) == Span { from: :position(0), to: :position(1) }
+  expect between(cite(""), cite("", each("", "1"), "10"), run) fails :ambiguous
+}
