@@ -233,3 +233,12 @@ test "the parts of one number don't mean each other" {
   expect answer_from(parts, `"issue":10`) == needs("issue")
   expect answer_from(parts, `"issue":5`) == unknown_issue
 }
+
+test "an issue that's written with its year is just its number" {
+  covers = List.filled_by(4, at => `{"date":2020,"issue":"` + "{at + 1}" + `/2020"}`)
+  quarterly = catalog_of("J", covers, [`"missing":[{"issue":2}]`])
+  expect answer_from(quarterly, each(`"issue":"3/2020"`, `"issue":3`, `"issue":"3/1999"`))
+    == available
+  expect answer_from(quarterly, `"issue":"2/2020"`) == not_held
+  expect answer_from(quarterly, `"issue":77`) == unknown_issue
+}
