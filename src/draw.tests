@@ -63,22 +63,38 @@ fn falling_numbers(edit rng: Rng, number: Int) -> List<Text> {
   ["{first}", "{rng.between(1, first - 1)}"]
 }
 
+fn year(edit rng: Rng) -> Int { one_of(edit rng, [1500, 2020, 2021, 2999]) }
+
+// Returns a range. Its parts stop at 11, since no higher number is drawn by itself.
+fn up_to_year(edit rng: Rng, first: Int, separator: Str) -> Tag {
+  Tag {
+    text: "{first}{separator}{year(edit rng)}",
+    parts: List.filled_by(12 - first, at => "{first + at}"),
+  }
+}
+
 fn volume_tag(edit rng: Rng, number: Int) -> Tag? {
-  match rng.below(12) {
+  match rng.below(16) {
     0 => {
       name = joined(edit rng, falling_numbers(edit rng, number))
       Tag { text: name, parts: [name] }
     }
+    1 => up_to_year(edit rng, number, "/")
     else => tag(edit rng, number)
   }
 }
 
 fn issue_tag(edit rng: Rng, number: Int) -> Tag? {
-  match rng.below(12) {
+  match rng.below(16) {
     0..=2 => {
       parts = falling_numbers(edit rng, number)
       Tag { text: joined(edit rng, parts), parts, falls: true }
     }
+    3 | 4 => Tag {
+      text: "{number}{one_of(edit rng, ["/", " / "])}{year(edit rng)}",
+      parts: ["{number}"],
+    }
+    5 => up_to_year(edit rng, number, one_of(edit rng, ["-", "–"]))
     else => tag(edit rng, number)
   }
 }
