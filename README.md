@@ -27,6 +27,8 @@ A citation has a `journal`, which is any title or ISSN that the journal has had.
 
 An issue whose two numbers fall, such as `"52/1"`, is found by either number, by a range that includes either, and by the same pair. A citation of such a pair finds only that pair, so `"10/1"` never means `"10/2"` or 10. A holding's ends, gaps and missing issues find issues in the same way.
 
+An issue such as `"3/2020"` is just issue 3, in a citation or in the catalog, and its year isn't taken as a date. That goes for any number below 1000, a slash, and a number from 1500 to 2999. Neither of these rules applies to a volume.
+
 The reply's `answers` are in the order of the citations.
 
 | `status` | Meaning | With |

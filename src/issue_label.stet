@@ -1,5 +1,6 @@
-// What an issue is called. It may be written in any way that a volume may, and in some others.
-import ./label { Label }
+// What an issue is called. It's read as a volume is, except for pairs such as 52/1 and 3/2020.
+import ./label { Label, Numbers }
+import ./names
 
 pub type IssueLabel = plain(Label) | falling(FallingPair)
 
@@ -58,6 +59,14 @@ pub IssueLabel is FromText {
       return :falling(FallingPair { first, second })
     }
 
+    if plain is :numbers(Numbers { first, last }) and is_number_and_year(text, first, last) {
+      return :plain(:numbers(Numbers { first, last: first }))
+    }
+
     :plain(plain)
   }
+}
+
+fn is_number_and_year(text: Str, first: Int, last: Int) -> Bool {
+  first < 1000 and 1500 <= last <= 2999 and names.text_key(text).has('/')
 }

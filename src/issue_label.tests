@@ -19,3 +19,23 @@ test "a falling pair reads back from its text" (second: u32, drop: u32) {
   pair = IssueLabel.falling(FallingPair { first: Int(second) + drop + 1, second })
   expect IssueLabel.read(pair.text()) == pair
 }
+
+test "a number below 1000, a slash and a year from 1500 to 2999 are just that number" {
+  number = each(0, 3, 999)
+  expect IssueLabel.read("{number}{each("/", " / ")}{each("1500", "2020", "2999")}")
+    == :plain(:numbers(Numbers { first: number, last: number }))
+}
+
+test "any other pair that rises is still a range" {
+  (first, separator, last) = each(
+    (999, "/", 1000),
+    (3, "/", 1499),
+    (3, "/", 3000),
+    (1000, "/", 2020),
+    (3, "-", 2020),
+    (3, "–", 2020),
+  )
+  range = IssueLabel.plain(:numbers(Numbers { first, last }))
+  expect IssueLabel.read("{first}{separator}{last}") == range
+  expect IssueLabel.read(range.text()) == range
+}

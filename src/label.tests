@@ -2,6 +2,7 @@ test "numbers and ranges are read however they're spelled" {
   expect Label.read(each("3", "03", " 3 ", "3.0", "3.00"))
     == :numbers(Numbers { first: 3, last: 3 })
   expect Label.read(each("3-4", "3/4", "3 – 4")) == :numbers(Numbers { first: 3, last: 4 })
+  expect Label.read("3/2020") == :numbers(Numbers { first: 3, last: 2020 })
 }
 
 test "anything else is a name, unless it's blank" {
