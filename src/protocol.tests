@@ -204,6 +204,8 @@ fn answer_from(file: Str, details: Str) -> Text? {
 const available = `{"status":"available","source":"S"}`
 const not_held = `{"status":"not_held"}`
 const unknown_issue = `{"status":"unknown_issue"}`
+const unknown_journal = `{"status":"unknown_journal"}`
+const needs_issn = `{"status":"needs_detail","detail":"issn"}`
 
 fn needs(detail: Str) -> Text { `{"status":"needs_detail","detail":"` + detail + `"}` }
 
@@ -241,4 +243,31 @@ test "an issue that's written with its year is just its number" {
     == available
   expect answer_from(quarterly, `"issue":"2/2020"`) == not_held
   expect answer_from(quarterly, `"issue":77`) == unknown_issue
+}
+
+test "an issn beside a shared title says which journal is meant" {
+  (issn, answer) = each(
+    (`"11111119"`, not_held),
+    (`"1234-5679"`, unknown_journal),
+    (`"n/a"`, unknown_journal),
+    (`""`, needs_issn),
+    (" null ", needs_issn),
+  )
+  expect_answer(`{"journal":"Field Notes","volume":7,"issn":` + issn + "}", answer)
+}
+
+test "a title isn't answered for if another journal's issn is beside it" {
+  expect_answer(`{"journal":"Pond Life","date":2025,"issn":"2222-2227"}`, unknown_journal)
+}
+
+test "any other issn changes nothing beside a title that only one journal has had" {
+  issn = each(`"2434-561X"`, `"0000-0000"`, `"n/a"`, `["1234-5679"]`, `"\ud800"`, "1e999")
+  expect_answer(
+    `{"journal":"Pond Life","date":2025,"issn":` + issn + "}",
+    `{"status":"available","source":"Publisher Direct"}`,
+  )
+}
+
+test "an issn doesn't stand in for the journal" {
+  expect_answer(`{"issn":"1234-5679"}`, `{"status":"invalid","reason":"journal is needed"}`)
 }
