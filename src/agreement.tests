@@ -5,7 +5,7 @@ import time { Date }
 import ./catalog { Catalog }
 import ./catalog_file
 import ./draw
-import ./model { Library, Outcome, Reference, Serial, Vendor, World }
+import ./model { IssnField, Library, Outcome, Reference, Serial, Vendor, World }
 import ./protocol
 
 // The file is on both sides so that a failure shows it.
@@ -124,7 +124,11 @@ test "a reader who gives each detail that's asked for gets an answer" (seed: u64
 
       expect asked.add(question)
       cited = if question == "issn" {
-        Reference { ..cited, journal: serial.issn, spelling: serial.issn }
+        issn = IssnField { value: serial.issn, written: json.quote(serial.issn) }
+        draw.one_of(edit rng, [
+          Reference { ..cited, issn },
+          Reference { ..cited, journal: serial.issn, spelling: serial.issn },
+        ])
       } else {
         Reference { ..cited, details: cited.details.adding(question, meant) }
       }

@@ -1,7 +1,10 @@
 // Draws the model's values. They come from a few years and numbers, so that they often collide.
+import json
 import random { Rng }
 import time { Date }
-import ./model { Cover, Deal, Library, Reference, Serial, Stamp, Stretch, Tag, Vendor, Wall, World }
+import ./model {
+  Cover, Deal, IssnField, Library, Reference, Serial, Stamp, Stretch, Tag, Vendor, Wall, World,
+}
 
 const shared_title = "Notes"  // Both journals have had it.
 
@@ -231,6 +234,30 @@ pub fn world(edit rng: Rng) -> World {
   World { serials, vendors, libraries }
 }
 
+// It may be this journal's ISSN, another's, an unlisted one, a title, not text, or empty.
+fn issn_field(edit rng: Rng, serial: Serial) -> IssnField? {
+  match rng.below(10) {
+    0..=2 => {
+      others: List<Text> = [
+        "1234-5679",
+        "2434-561X",
+        "0000-0000",
+        "1234-5678",
+        "Other",
+        shared_title,
+      ]
+      value = if rng.below(2) == 0 { serial.issn } else { one_of(edit rng, others) }
+      IssnField { value, written: json.quote(respelled(edit rng, value)) }
+    }
+    3 => {
+      written = one_of(edit rng, ["12345679", "false", "[]", `["1234-5679"]`, `{}`])
+      IssnField { value: written, written }
+    }
+    4 => IssnField { value: none, written: one_of(edit rng, ["null", `""`, `" \t\u00a0"`]) }
+    else => none
+  }
+}
+
 pub fn reference(edit rng: Rng, serial: Serial) -> Reference {
   journal = if rng.below(20) == 0 {
     "Unlisted"
@@ -241,6 +268,7 @@ pub fn reference(edit rng: Rng, serial: Serial) -> Reference {
   Reference {
     journal,
     spelling: respelled(edit rng, journal),
+    issn: issn_field(edit rng, serial),
     details: details(edit rng, serial.run),
   }
 }

@@ -166,8 +166,19 @@ fn Deal.opens(self, run: [Cover], at: Size) -> Date? {
   ]
 }
 
+// A citation's `issn`. `written` is its JSON, and `value` is none if that's null or blank.
+pub data IssnField { value: Text?, written: Text }
+
 // `journal` is one of the drawn names, and `spelling` is how the citation has it.
-pub data Reference { journal: Text, spelling: Text, details: Cover }
+pub data Reference { journal: Text, spelling: Text, issn: IssnField? = none, details: Cover }
+
+fn World.serials_meant(self, cited: Reference) -> List<Size> {
+  named =
+    positions(@serials, serial => serial.titles.has(cited.journal) or serial.issn == cited.journal)
+  issn = cited.issn?.value else return named
+  if named.size == 1 and @serials.all(serial => serial.issn != issn) { return named }
+  named.filter(at => @serials[at].issn == issn)
+}
 
 // An answer, as README.md describes its JSON.
 pub data Outcome is Json {
@@ -181,8 +192,7 @@ fn asking(detail: Str) -> Outcome { Outcome { status: "needs_detail", detail } }
 
 // Returns each answer that would be right. There are several only if several questions are fair.
 pub fn World.right_answers(self, library: Library, cited: Reference, today: Date) -> List<Outcome> {
-  named =
-    positions(@serials, serial => serial.titles.has(cited.journal) or serial.issn == cited.journal)
+  named = @serials_meant(cited)
   if named.is_empty() { return [Outcome { status: "unknown_journal" }] }
   [serial] = named else return [asking("issn")]
 
@@ -299,7 +309,9 @@ pub fn World.file(self) -> Text {
 
 pub fn Library.request(self, citations: [Reference]) -> Text {
   written = citations.map(cited => {
-    object(cited.details.members() + [member("journal", json.quote(cited.spelling))])
+    var members = cited.details.members() + [member("journal", json.quote(cited.spelling))]
+    if cited.issn is some(issn) { members.push(member("issn", issn.written)) }
+    object(members)
   })
 
   object([member("institution", json.quote(@name)), member("citations", array(written))])
