@@ -6,7 +6,6 @@
 - **What if some of the issues that a citation could mean are open, and others are embargoed?** We ask for a detail. A date would tell the reader to wait for an article that may be open now.
 - **How is an unnumbered issue cited, if another has its date and volume?** It can't be, since a citation with no `issue` could mean either. So we refuse the catalog until that issue has a name, which its readers then have to cite. The alternative is a way for citations and holdings to say "it has no number", which would change the protocol.
 - **Is a volume that has both issue 1 and a closing `"52/1"` one place?** We say no, since two of its issues share a number. So a holding that ends at just that volume is refused until the end has a date or an issue too. Accepting it would spare the operator that, but would miss a journal that started again at 1.
-- **Should the other details choose between journals that share a title?** We always ask for the ISSN, even if only one of them has the cited volume, since the other's list of issues may lag. The alternative is to answer when just one fits, which would help readers whose citation has no ISSN.
 - **Who may ask?** The spec has no sign-in, so anyone who can reach the port may ask about any institution.
 
 ## Rules that must always hold
@@ -18,13 +17,14 @@
 6. I get the same answer whichever of a journal's titles or ISSNs I cite, unless another journal has that title too.
 7. I'm only asked for a detail that tells the possible issues apart, and that my issue has. If I give each detail that I'm asked for, I get an answer.
 8. If either number of a double issue fits my citation, I'm only told that it's available if that issue is.
+9. If I'm asked for an ISSN and give one, as `issn` or as `journal`, I'm not asked for it again.
 
 ## Other rules
 - Today is the date in UTC, for every institution.
 - Names and titles match whatever their case and spacing, but accents and punctuation count. An ISSN's hyphen is optional.
-- A title that several journals have had is always answered by asking for the ISSN.
+- A shared title with no ISSN is always answered by asking for it, even if only one of its journals has the cited volume.
 - A citation whose details contradict each other is an unknown issue. We don't guess which one is wrong.
-- A detail that's null counts as unknown, and one that's blank is invalid.
+- A date, volume or issue that's null counts as unknown, and one that's blank is invalid. So is a citation that repeats one of those, `journal` or `issn`.
 - A year, volume or issue is the same number with `.0` after it. A volume or issue with any other fraction, or with an exponent, is a name.
 - A pair of numbers is joined by a hyphen, a slash or an en dash, so `"3 & 4"` is a name. So is a volume whose numbers fall, such as `"2019/20"`.
 - An issue that has no number never fits a citation that has one.

@@ -22,6 +22,7 @@ There's no sign-in, encryption or quota for each sender, so listen only where yo
 A request is one datagram of JSON, and so is its reply. If no reply comes, ask again. A request has an `institution`, up to 50 `citations`, and optionally an `id`, which is text of up to 100 bytes that the reply repeats.
 
 A citation has a `journal`, which is any title or ISSN that the journal has had. It may have any of these, and other fields are ignored:
+- `issn`: text, which tells apart journals that share a title
 - `date`: `2026`, `"2026-03"`, `"2026-03-15"`, or a range such as `"2025-12/2026-02"`
 - `volume` and `issue`: a number, a range such as `"3-4"`, or a name such as `"Suppl 1"`
 
@@ -40,7 +41,9 @@ The reply's `answers` are in the order of the citations.
 | `unknown_journal`, `unknown_issue` | The catalog lists nothing that fits | |
 | `invalid` | The citation is malformed | `reason` |
 
-To give an ISSN that's asked for, send it as the `journal`. There's no `issn` field.
+To give an ISSN that's asked for, send it as `issn` beside the `journal`, or as the `journal` itself. An `issn` that's null or blank counts as left out.
+- If the catalog lists that ISSN, the citation means its journal. But if that journal has never had the title or ISSN in `journal`, the answer is `unknown_journal`.
+- Any other value, whether unlisted, malformed or not text, gives `unknown_journal` beside a shared title, and is otherwise ignored.
 
 A refused request gets an `error` in place of answers: `unknown_institution`, `too_many_citations`, `bad_request` with a `reason`, or `needs_padding`. That last keeps a forged request from flooding someone else. Add spaces until the request has `pad_to` bytes, and send it again. A datagram gets no reply unless it's a JSON object that has `citations`.
 

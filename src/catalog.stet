@@ -3,7 +3,7 @@ import time { Date }
 import ./holding { Holding, Offer }
 import ./issues { Issue }
 import ./journal { Journal }
-import ./names
+import ./names { Issn }
 
 // A journal's position in the catalog. It stays the same through every renaming.
 pub type JournalId = Size
@@ -15,6 +15,7 @@ pub data Institution { sources: List<SourceId> }  // The most preferred comes fi
 pub data Catalog {
   journals: List<Journal> = [],
   journals_by_name: Map<Text, List<JournalId>> = Map(),  // by names.journal_key
+  journals_by_issn: Map<Text, JournalId> = Map(),  // without any title that's spelled like one
   sources: List<Source> = [],
   institutions: Map<Text, Institution> = Map(),  // by names.text_key
 }
@@ -23,6 +24,8 @@ pub data Catalog {
 pub fn Catalog.journals_named(self, name: Str) -> List<JournalId> {
   @journals_by_name.get(names.journal_key(name)) else []
 }
+
+pub fn Catalog.journal_with(self, issn: Issn) -> JournalId? { @journals_by_issn.get(issn.text()) }
 
 pub fn Catalog.institution_named(self, name: Str) -> read Institution? {
   @institutions.get(names.text_key(name))

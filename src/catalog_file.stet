@@ -68,7 +68,11 @@ pub fn parse(contents: [u8]) -> Catalog fails Mistake {
     fail Mistake { place: if e.path.is_empty() { "the file" } else { e.path }, reason: e.reason }
   }
 
-  var built = Catalog { journals_by_name: index_names(file.journals) }
+  var built = Catalog {
+    journals_by_name: index_names(file.journals),
+    journals_by_issn: index_issns(file.journals),
+  }
+
   built.journals = read_journals(built, file.journals)
   (sources, source_ids) = read_sources(built, file.sources)
   built.sources = sources
@@ -111,6 +115,17 @@ fn add_names(edit by_name: Map<Text, List<JournalId>>, id: JournalId, keys: [Tex
 
     _ = by_name.get_or_insert(name, []).push_unique(id)
   }
+}
+
+fn index_issns(entries: [JournalEntry]) -> Map<Text, JournalId> {
+  claim indexes_issns(result, entries)
+
+  var by_issn = Map<Text, JournalId>()
+  for id, entry in entries {
+    for issn in entry.issns { by_issn[issn.text()] = id }
+  }
+
+  by_issn
 }
 
 fn read_journals(built: Catalog, entries: [JournalEntry]) -> List<Journal> {

@@ -3,6 +3,7 @@ part of catalog_file
 
 spec fn CatalogEntry.describes(self, built: Catalog) -> Bool {
   indexes(built.journals_by_name, @journals)
+    and indexes_issns(built.journals_by_issn, @journals)
     and are_runs_of(built.journals, @journals)
     and are_sources_of(built.sources, @sources, built.journals_by_name, built.journals)
     and any ids: Map<Text, SourceId> {
@@ -27,8 +28,19 @@ spec fn ids_under(by_name: Map<Text, List<JournalId>>, key: Text) -> [JournalId]
 }
 
 spec fn JournalEntry.goes_by(self, key: Text) -> Bool {
-  any title in @titles { names.journal_key(title) == key }
-    or any issn in @issns { issn.text() == key }
+  any title in @titles { names.journal_key(title) == key } or @has_issn(key)
+}
+
+spec fn JournalEntry.has_issn(self, key: Text) -> Bool {
+  any issn in @issns { issn.text() == key }
+}
+
+// The keys are just the ISSNs that are listed, and each leads to a journal that has it.
+spec fn indexes_issns(by_issn: Map<Text, JournalId>, entries: [JournalEntry]) -> Bool {
+  every key, id in by_issn { id < entries.size and entries[id].has_issn(key) }
+    and every entry in entries {
+      every issn in entry.issns { by_issn.has(issn.text()) }
+    }
 }
 
 spec fn are_runs_of(journals: [Journal], entries: [JournalEntry]) -> Bool {

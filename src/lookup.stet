@@ -8,8 +8,10 @@ import ./detail { Detail }
 import ./holding { Offer }
 import ./issues { Details, Issue }
 import ./journal { Journal }
+import ./names { Issn }
 
-pub data Citation { journal: Text, details: Details }
+pub data Citation { journal: Text, issn: CitedIssn = :left_out, details: Details }
+pub type CitedIssn = left_out | well_formed(Issn) | malformed
 
 pub type Answer =
   | available(source: Text)
@@ -21,31 +23,57 @@ pub type Answer =
   | unknown_issue
 
 pub fn answer(known: Catalog, asker: Institution, citation: Citation, today: Date) -> Answer {
-  claim match known.journals_named(citation.journal) {
+  claim match journals_meant(known, citation) {
     [] => result is :unknown_journal
     [journal] =>
       Inquiry { known, asker, journal, details: citation.details }.is_answered(result, today)
     else => result is :needs_issn
   }
 
+  // Nobody who has given an ISSN is asked for one.
+  claim if result is :needs_issn { citation.issn is :left_out }
+
   // No reader is asked for what their issue lacks, or for what they've already copied from its
   // cover. So someone who gives each detail that's asked for is asked for at most three.
-  claim if result is :needs(asked) and known.journals_named(citation.journal) is [journal] {
+  claim if result is :needs(asked) and journals_meant(known, citation) is [journal] {
     every meant in known.journals[journal].issues {
       if citation.details.could_mean(meant) { can_add(asked, citation.details, meant) }
     }
   }
 
-  match known.journals_named(citation.journal) {
+  match journals_meant(known, citation) {
     [] => :unknown_journal
     [journal] => answer_in(known, asker, journal, citation.details, today)
     else => :needs_issn
   }
 }
 
+fn journals_meant(known: Catalog, citation: Citation) -> List<JournalId> {
+  // An ISSN never leads to a journal that hasn't had the cited name.
+  claim every id in result { known.journals_named(citation.journal).has(id) }
+
+  // A listed ISSN leaves just its own journal, and any other rules out only a shared title.
+  claim if citation.issn is :well_formed(issn)
+      and known.journals_by_issn.get(issn.text()) is some(owner) {
+    result.size == (if known.journals_named(citation.journal).has(owner) { 1 } else { 0 })
+      and every id in result { id == owner }
+  } else if citation.issn is not :left_out and known.journals_named(citation.journal).size > 1 {
+    result.is_empty()
+  } else {
+    result == known.journals_named(citation.journal)
+  }
+
+  named = known.journals_named(citation.journal)
+  if citation.issn is :well_formed(issn) and known.journal_with(issn) is some(owner) {
+    return if named.has(owner) { [owner] } else { [] }
+  }
+
+  if citation.issn is :left_out or named.size == 1 { named } else { [] }
+}
+
 // Counts the issues that an answer has to weigh, which is what its time and memory go by.
 pub fn breadth(known: Catalog, citation: Citation) -> Int {
-  [journal] = known.journals_named(citation.journal) else return 0
+  [journal] = journals_meant(known, citation) else return 0
   known.journals[journal].issues.count(issue => citation.details.could_mean(issue))
 }
 

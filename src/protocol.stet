@@ -2,9 +2,11 @@
 import format
 import json { Json }
 import time { Date }
+import unicode
 import ./catalog { Catalog, Institution }
 import ./issues { Details }
-import ./lookup { Answer, Citation }
+import ./lookup { Answer, Citation, CitedIssn }
+import ./names { Issn }
 
 const max_citations = 50
 
@@ -22,7 +24,7 @@ data Envelope is Json { id: json.RawJson?, citations: json.RawJson }
 
 // Citations are decoded one at a time, so that a bad one doesn't spoil the others.
 data Request is Json { id: RequestId?, institution: Text, citations: List<json.RawJson> }
-data CitationJson is Json { journal: Text, details: format.Flat<Details> }
+data CitationJson is Json { journal: Text, issn: json.RawJson?, details: format.Flat<Details> }
 
 data Reply is Json {
   id: Text?,
@@ -147,7 +149,11 @@ fn answer_citation(
     result.meaning() == lookup.answer(
       known,
       asker,
-      Citation { journal: cited.journal, details: cited.details.value },
+      Citation {
+        journal: cited.journal,
+        issn: read_issn(cited.issn),
+        details: cited.details.value,
+      },
       today,
     )
   } else {
@@ -163,7 +169,16 @@ fn answer_citation(
 
 fn read_citation(raw: json.RawJson) -> Citation {
   cited = json.decode_strict<CitationJson>(raw.text(), ignores_unknown_names: true)
-  Citation { journal: cited.journal, details: cited.details.value }
+  Citation { journal: cited.journal, issn: read_issn(cited.issn), details: cited.details.value }
+}
+
+// No value is refused, since databases put all sorts of things in this field.
+fn read_issn(field: json.RawJson?) -> CitedIssn {
+  raw = field else return :left_out
+  if raw.text() == "null" { return :left_out }
+  text = json.try_decode<Text>(raw.text()) else return :malformed
+  if unicode.trim(text).is_empty() { return :left_out }
+  :well_formed(Issn.read(text) else return :malformed)
 }
 
 // What a client that follows README.md takes an answer to say, or none if its fields don't add up.

@@ -271,3 +271,27 @@ test "any other issn changes nothing beside a title that only one journal has ha
 test "an issn doesn't stand in for the journal" {
   expect_answer(`{"issn":"1234-5679"}`, `{"status":"invalid","reason":"journal is needed"}`)
 }
+
+test "a title that's spelled like an ISSN isn't a listed one" {
+  file = catalog_of("J", [`{"date":2020}`], [])
+    .replace(`"journals":[`, `"journals":[{"titles":["1234-5679"]},`)
+  expect answer_from(file, `"issn":"1234-5679"`) == available
+}
+
+test "a repeated issn spoils its citation, as any other detail does" {
+  expect statuses_for([`{"journal":"Pond Life","issn":"2222-2227","issn":null}`]) == "invalid"
+}
+
+test "a shared title is as vague as the journal that its issn picks" {
+  twins = `"titles":["Annual"],"issns":["1111-1119"]},{"titles":["Annual"],"issns":["2222-2227"]`
+  known = catalog_file.parse(
+    annual_catalog(101)
+      .replace(`"titles":["Annual"]`, twins)
+      .replace(`"journal":"Annual"`, `"journal":"2222-2227"`)
+  )
+  expect is_vague(known, request_for(List.filled(50, `{"journal":"Annual","issn":"2222-2227"}`)))
+  expect not is_vague(
+    known,
+    request_for(List.filled(50, `{"journal":"Annual","issn":"1111-1119"}`)),
+  )
+}
