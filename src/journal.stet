@@ -105,8 +105,10 @@ fn dead_end_among(nearby: [Issue], dated: Issue) -> (Size, Size, Size)? {
   }
 
   // Nearly always, the issue has a number that none of the others shares.
-  has_own_number = dated.number is not none
-    and nearby.all(other => Detail.issue.rules_out(other, dated) or other == dated)
+  has_own_number = dated.number is some(own)
+    and nearby.all(
+      other => (other.number is some(theirs) and not theirs.overlaps(own)) or other == dated
+    )
   if has_own_number { return none }
 
   same_number = nearby.filter(other => not Detail.issue.rules_out(other, dated))
