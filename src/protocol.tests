@@ -295,3 +295,15 @@ test "a shared title is as vague as the journal that its issn picks" {
     request_for(List.filled(50, `{"journal":"Annual","issn":"1111-1119"}`)),
   )
 }
+
+fn annual_under(embargo: Str) -> Text {
+  catalog_of("J", [`{"date":2027}`, `{"date":2028}`], [`"embargo":` + json.quote(embargo)])
+}
+
+test "an embargo of length zero doesn't hold an annual back, though one of a day does" {
+  next_year = `{"status":"embargoed","source":"S","available_on":"2028-01-01"}`
+  annual = annual_under(each("P0D", "P0M", "P0Y"))
+  expect answer_from(annual, `"date":2027`) == available
+  expect answer_from(annual, `"date":2028`) == next_year
+  expect answer_from(annual_under("P1D"), `"date":2027`) == next_year
+}
