@@ -14,6 +14,12 @@ pub spec fn Holding.serves(self, issue: Issue, day: Date) -> Bool {
     and not (@embargo is some(wall) and wall.withholds(issue.date.last, day))
 }
 
+// Every answer is proved to follow from `serves`, so an embargo of length zero changes none.
+pub proof fn empty_embargo_changes_nothing(held: Holding, issue: Issue, day: Date) {
+  require held.embargo is some(wall) and wall.length == 0
+  claim held.serves(issue, day) == Holding { ..held, embargo: none }.serves(issue, day)
+}
+
 // An opening is the first day of access, or none if that never comes.
 pub fn is_open(opening: Date?, day: Date) -> Bool { opening is some(first) and first <= day }
 

@@ -145,6 +145,7 @@ const calendar: List<Date> =
 
 // An embargo withholds this day, month or year and those just before it.
 fn Wall.withholds(self, published: Date, today: Date) -> Bool {
+  if @length == 0 { return false }
   first_withheld = match @unit {
     "D" => today.plus_days(1 - @length)
     "M" => today.with_day(1).plus_months(1 - @length)
