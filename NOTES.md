@@ -18,6 +18,7 @@
 7. I'm only asked for a detail that tells the possible issues apart, and that my issue has. If I give each detail that I'm asked for, I get an answer.
 8. If either number of a double issue fits my citation, I'm only told that it's available if that issue is.
 9. If I'm asked for an ISSN and give one, as `issn` or as `journal`, I'm not asked for it again.
+10. An embargo of length zero changes no answer.
 
 ## Other rules
 - Today is the date in UTC, for every institution.
@@ -28,7 +29,7 @@
 - A year, volume or issue is the same number with `.0` after it. A volume or issue with any other fraction, or with an exponent, is a name.
 - A pair of numbers is joined by a hyphen, a slash or an en dash, so `"3 & 4"` is a name. So is a volume whose numbers fall, such as `"2019/20"`.
 - An issue that has no number never fits a citation that has one.
-- Where an issue's date is vague, doubt counts against access: a range has to contain all of it, a gap need only touch it, and an embargo counts from its last day, even `P0D`.
+- Where an issue's date is vague, doubt counts against access: a range has to contain all of it, a gap need only touch it, and an embargo counts from its last day.
 - An issue that's listed ahead of its date is reported as embargoed until that date begins, even if its source has no embargo.
 - A range of volumes or issues follows the order in which the catalog lists them, and not their numbers.
 - Several holdings of one source count together. Two sources that each cover a part don't.

@@ -53,7 +53,7 @@ It's one JSON file, and demo/catalog.json shows every part.
 - **`sources`** have a `name` of up to 100 bytes, and `holdings`. A holding has a `journal`, and may have:
   - `from` and `to`, which are both included. Each has a `date`, `volume` or `issue`, as a citation does. An end that's left out is open.
   - `missing`, a list of such details, and `gaps`, a list of ranges with a `from` and a `to`.
-  - `embargo`, as in KBART. `P1Y` withholds this calendar year, `P6M` this month and the five before it, and `P30D` today and the 29 days before it.
+  - `embargo`, as in KBART. `P1Y` withholds this calendar year, `P6M` this month and the five before it, and `P30D` today and the 29 days before it. `P0D`, `P0M` and `P0Y` are the same as no embargo.
 - **`institutions`** have a `name`, and `sources` with the most preferred first.
 
 The server reloads the file when it changes, or on SIGHUP. Replace it by renaming a new one over it. A mistake is logged with its place in the file, and the last good catalog stays in use, as it does if the new one doesn't fit in memory. At the start, either ends the server with code 2.

@@ -3,6 +3,8 @@
 // P365D today and the 364 days before it.
 import time { Date }
 
+const first_day: Date = Date { year: 0, month: 1, day: 1 }
+
 pub table Unit | letter: Str {
   days         | "D"
   months       | "M"
@@ -18,7 +20,7 @@ pub spec fn Embargo.withholds(self, published: Date, today: Date) -> Bool {
     :years => today.year - published.year
   }
 
-  age < @length
+  @length > 0 and age < @length
 }
 
 // Returns the first day on which what was published isn't withheld, or none if that's after 9999.
@@ -27,6 +29,7 @@ pub fn Embargo.lifts_on(self, published: Date) -> Date? {
     (result is some(lifted) and lifted <= today) == not @withholds(published, today)
   }
 
+  if @length == 0 { return first_day }
   match @unit {
     :days => published.plus_days(@length)
     :months => published.with_day(1).plus_months(@length)
