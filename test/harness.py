@@ -24,11 +24,12 @@ def next_line(pipe, seconds):
 
 
 @contextlib.contextmanager
-def running_server(seconds_to_start=60, **options):
+def running_server(seconds_to_start=60, while_starting=lambda server: None, **options):
     address = f"127.0.0.1:{os.environ['PORT']}"
     command = [os.environ["PROGRAM"], "--listen", address, "--catalog", "catalog.json"]
     with subprocess.Popen(command, stdout=subprocess.PIPE, bufsize=0, **options) as server:
         try:
+            while_starting(server)
             assert next_line(server.stdout, seconds_to_start) == f"listening on {address}\n"
             yield server
             server.terminate()
@@ -57,3 +58,14 @@ def send(citations, size=0):
 def receive(client):
     with client:
         return json.loads(client.recv(MAX_DATAGRAM))
+
+
+def write_journals(count):
+    """The source's name says which catalog an answer came from."""
+    issues = [{"date": 1900 + year, "volume": year} for year in range(100)]
+    journals = [{"titles": [f"Journal {n}"], "issues": issues} for n in range(count)]
+    write_catalog(journals, [{"name": f"{count}", "holdings": [{"journal": "Journal 0"}]}])
+
+
+def journals_in_use():
+    return int(receive(send([{"journal": "Journal 0"}]))["answers"][0]["source"])

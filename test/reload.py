@@ -4,19 +4,7 @@ import os
 import signal
 import subprocess
 
-from harness import next_line, receive, running_server, send, write_catalog
-
-ISSUES = [{"date": 1900 + year, "volume": year} for year in range(100)]
-
-
-def write_journals(count):
-    """The source's name says which catalog an answer came from."""
-    journals = [{"titles": [f"Journal {n}"], "issues": ISSUES} for n in range(count)]
-    write_catalog(journals, [{"name": f"{count}", "holdings": [{"journal": "Journal 0"}]}])
-
-
-def journals_in_use():
-    return int(receive(send([{"journal": "Journal 0"}]))["answers"][0]["source"])
+from harness import journals_in_use, next_line, running_server, write_journals
 
 
 def reload_with(count):
