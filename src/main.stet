@@ -134,6 +134,9 @@ fn serve(socket: net.Socket) -> Bool {
 
 // The exit code is 2 for a bad option or catalog, and 1 if the socket fails.
 fn main() -> u8 {
+  // SIGHUP ends a program until it first asks about that signal.
+  claim before load_catalog(_) { Reload.wait called }
+
   options = cli.read<Options>("journal-access") catch e { return cli.report(e) }
   path = options.catalog.path()
   known = load_catalog(path) catch e {

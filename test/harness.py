@@ -23,14 +23,21 @@ def next_line(pipe, seconds):
     return pipe.readline().decode()
 
 
+def address():
+    return f"127.0.0.1:{os.environ['PORT']}"
+
+
+def start_server(**options):
+    command = [os.environ["PROGRAM"], "--listen", address(), "--catalog", "catalog.json"]
+    return subprocess.Popen(command, stdout=subprocess.PIPE, bufsize=0, **options)
+
+
 @contextlib.contextmanager
 def running_server(seconds_to_start=60, while_starting=lambda server: None, **options):
-    address = f"127.0.0.1:{os.environ['PORT']}"
-    command = [os.environ["PROGRAM"], "--listen", address, "--catalog", "catalog.json"]
-    with subprocess.Popen(command, stdout=subprocess.PIPE, bufsize=0, **options) as server:
+    with start_server(**options) as server:
         try:
             while_starting(server)
-            assert next_line(server.stdout, seconds_to_start) == f"listening on {address}\n"
+            assert next_line(server.stdout, seconds_to_start) == f"listening on {address()}\n"
             yield server
             server.terminate()
             assert server.wait(10) == 0
@@ -60,11 +67,11 @@ def receive(client):
         return json.loads(client.recv(MAX_DATAGRAM))
 
 
-def write_journals(count):
+def write_journals(count, held="Journal 0"):
     """The source's name says which catalog an answer came from."""
     issues = [{"date": 1900 + year, "volume": year} for year in range(100)]
     journals = [{"titles": [f"Journal {n}"], "issues": issues} for n in range(count)]
-    write_catalog(journals, [{"name": f"{count}", "holdings": [{"journal": "Journal 0"}]}])
+    write_catalog(journals, [{"name": f"{count}", "holdings": [{"journal": held}]}])
 
 
 def journals_in_use():
