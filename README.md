@@ -56,7 +56,7 @@ It's one JSON file, and demo/catalog.json shows every part.
   - `embargo`, as in KBART. `P1Y` withholds this calendar year, `P6M` this month and the five before it, and `P30D` today and the 29 days before it. `P0D`, `P0M` and `P0Y` are the same as no embargo.
 - **`institutions`** have a `name`, and `sources` with the most preferred first.
 
-The server reloads the file when it changes, or on SIGHUP. Replace it by renaming a new one over it. A mistake is logged with its place in the file, and the last good catalog stays in use, as it does if the new one doesn't fit in memory. At the start, either ends the server with code 2.
+The server reloads the file when it changes, or on SIGHUP. Replace it by renaming a new one over it. A mistake is logged with its place in the file, and the last good catalog stays in use, as it does if the new one doesn't fit in memory. At the start, either ends the server with code 2, unless a SIGHUP came during that load, which has it read the file again. If the file is replaced during a first load that succeeds, the server answers from the old one until it has read the new one.
 
 With 50,000 journals and 5 million issues, the server started in 6 s and held 0.7 GB, or 2.3 GB at the peak of a reload, which fitted under a memory limit of 4 GB but not of 3 GB. A request of ten citations took 0.2 ms.
 

@@ -60,6 +60,24 @@ fn read_catalog(path: Path) -> Frozen<Catalog> {
   parsed else fail settings.invalid("--catalog", "the server stopped while it was being read")
 }
 
+// Returns how many SIGHUPs have arrived, without waiting for one.
+fn count_hangups() -> Int? {
+  :again(total) = Reload.wait(-1) else return none
+  total
+}
+
+// If the file is replaced during a load that succeeds, watch_catalog takes up the new one.
+fn load_first_catalog(path: Path) -> Frozen<Catalog> {
+  loop {
+    hangups = count_hangups()
+    return load_catalog(path) catch e {
+      if count_hangups() == hangups { fail e }
+      Log.line("reading the catalog again, after SIGHUP: {e}")
+      continue
+    }
+  }
+}
+
 fn watch_catalog(path: Path) {
   settings.on_reload(
     [path],
@@ -134,12 +152,12 @@ fn serve(socket: net.Socket) -> Bool {
 
 // The exit code is 2 for a bad option or catalog, and 1 if the socket fails.
 fn main() -> u8 {
-  // SIGHUP ends a program until it first asks about that signal.
+  // Until the first call of Reload.wait, a SIGHUP would end the server.
   claim before load_catalog(_) { Reload.wait called }
 
   options = cli.read<Options>("journal-access") catch e { return cli.report(e) }
   path = options.catalog.path()
-  known = load_catalog(path) catch e {
+  known = load_first_catalog(path) catch e {
     return io.report(2, "journal-access: can't load the catalog: {e}")
   }
 
