@@ -35,6 +35,11 @@ test "a bad request is refused with its id" {
     == `{"id":"q","error":"bad_request","reason":"citations must be a list"}`
 }
 
+test "null citations are refused in a client's words" {
+  expect reply(`{"id":"q","institution":"Northfield","citations":null}`)
+    == `{"id":"q","error":"bad_request","reason":"citations must be a list"}`
+}
+
 test "what isn't a request gets no reply" {
   expect reply(each("", "hello", "[]", `{"citations":[`, `{"id":"q","answers":[]}`)) is none
 }
