@@ -40,6 +40,12 @@ test "null citations are refused in a client's words" {
     == `{"id":"q","error":"bad_request","reason":"citations must be a list"}`
 }
 
+test "citations are refused for the same reason just if they aren't a list" (sample: json.Sample) {
+  sent = reply(request_for([]).replace("[]", json.encode(sample.tree())).pad_end(2000))
+  refusal = `{"id":"q","error":"bad_request","reason":"citations must be a list"}`
+  expect (sent == refusal) == (sample is not :list(_))
+}
+
 test "what isn't a request gets no reply" {
   expect reply(each("", "hello", "[]", `{"citations":[`, `{"id":"q","answers":[]}`)) is none
 }
