@@ -111,7 +111,10 @@ fn full_reply(known: Catalog, datagram: [u8], today: Date) -> Reply? {
   envelope = json.decode<Envelope>(datagram) catch _ { return none }
   request = json.decode<Request>(datagram) catch e {
     id = if envelope.id is some(raw) { json.try_decode<RequestId>(raw.text()) } else { none }
-    return Reply { id, error: :bad_request, reason: explain(e) }
+
+    // The library's reason for a null list is advice to a programmer.
+    reason = if e.path == "citations" { "citations must be a list" } else { explain(e) }
+    return Reply { id, error: :bad_request, reason }
   }
 
   reply_to(known, request, today)
