@@ -1,12 +1,7 @@
 # Notes
 
 ## Open questions about the spec
-- **Which issues could a citation mean?** We take it to be those that the catalog lists for the journal and that agree with every detail given. So the catalog has to list every issue, held or not. If it lags behind the publisher, a citation of just "2027" is judged without the newest issue.
-- **Does a title say which years are meant?** We say no, since databases often cite old issues by a new title and the reverse. Any title or ISSN stands for the journal's whole run, in a citation and in a holding. Journals that merge or split are separate journals.
-- **What if some of the issues that a citation could mean are open, and others are embargoed?** We ask for a detail. A date would tell the reader to wait for an article that may be open now.
-- **How is an unnumbered issue cited, if another has its date and volume?** It can't be, since a citation with no `issue` could mean either. So we refuse the catalog until that issue has a name, which its readers then have to cite. The alternative is a way for citations and holdings to say "it has no number", which would change the protocol.
 - **Is a volume that has both issue 1 and a closing `"52/1"` one place?** We say no, since two of its issues share a number. So a holding that ends at just that volume is refused until the end has a date or an issue too. Accepting it would spare the operator that, but would miss a journal that started again at 1.
-- **Who may ask?** The spec has no sign-in, so anyone who can reach the port may ask about any institution.
 
 ## Rules that must always hold
 1. If I'm told that an article is available, that one source lets me read today every issue that my citation could mean.
@@ -21,6 +16,11 @@
 10. An embargo of length zero changes no answer.
 
 ## Other rules
+- There's no sign-in, so anyone who can reach the port may ask about any institution.
+- The catalog's list of issues is the only truth. A citation could mean just the listed issues that agree with every detail given.
+- Any title or ISSN stands for the journal's whole run, in a citation and in a holding. Journals that merge or split are separate journals.
+- If only some of the issues that a citation could mean are open, a detail is asked for, even if the rest are just embargoed.
+- A catalog is refused until an unnumbered issue that has another's date and volume is given a name, which its readers then have to cite.
 - Today is the date in UTC, for every institution.
 - Names and titles match whatever their case and spacing, but accents and punctuation count. An ISSN's hyphen is optional.
 - A shared title with no ISSN is always answered by asking for it, even if only one of its journals has the cited volume.

@@ -21,6 +21,8 @@ There's no sign-in, encryption or quota for each sender, so listen only where yo
 ## Requests
 A request is one datagram of JSON, and so is its reply. If no reply comes, ask again. A request has an `institution`, up to 50 `citations`, and optionally an `id`, which is text of up to 100 bytes that the reply repeats.
 
+Asking again won't help a request that needs over 10 s, or one that repeats the key `id` or `citations`, since neither ever gets a reply. For a slow one, send fewer citations or more details.
+
 A citation has a `journal`, which is any title or ISSN that the journal has had. It may have any of these, and other fields are ignored:
 - `issn`: text, which tells apart journals that share a title
 - `date`: `2026`, `"2026-03"`, `"2026-03-15"`, or a range such as `"2025-12/2026-02"`
@@ -55,6 +57,8 @@ It's one JSON file, and demo/catalog.json shows every part.
   - `missing`, a list of such details, and `gaps`, a list of ranges with a `from` and a `to`.
   - `embargo`, as in KBART. `P1Y` withholds this calendar year, `P6M` this month and the five before it, and `P30D` today and the 29 days before it. `P0D`, `P0M` and `P0Y` are the same as no embargo.
 - **`institutions`** have a `name`, and `sources` with the most preferred first.
+
+The catalog's list of issues is the only truth. While it lags behind the publisher, a citation of a year can be called available though an unlisted issue isn't.
 
 The server reloads the file when it changes, or on SIGHUP. Replace it by renaming a new one over it. A mistake is logged with its place in the file, and the last good catalog stays in use, as it does if the new one doesn't fit in memory. At the start, either ends the server with code 2, unless a SIGHUP came during that load, which has it read the file again. If the file is replaced during a first load that succeeds, the server answers from the old one until it has read the new one.
 
