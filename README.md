@@ -65,16 +65,17 @@ The server reloads the file when it changes, or on SIGHUP. Replace it by renamin
 With 50,000 journals and 5 million issues, the server started in 6 s and held 0.7 GB, or 2.3 GB at the peak of a reload, which fitted under a memory limit of 4 GB but not of 3 GB. A request of ten citations took 0.2 ms.
 
 ## What's proved, and what's only tested
-Proved of each citation that names one journal, against the catalog's issues and the institution's own sources:
+Proved of each citation that means one journal, against the catalog's issues and the institution's own sources:
 - It's available exactly when a single source serves, today, every issue that the citation could mean, whatever the others withhold. The most preferred such source is named.
 - It's embargoed exactly when none of those issues is open today, but a single source will serve them all. The date is the first such day, and the source is the most preferred on it.
 - It's not held exactly when no source ever serves any of them, and an unknown issue exactly when there are none.
 - Otherwise a date, volume or issue is asked for. Whichever issue is meant, its cover has that detail, and giving it rules out another issue. So a reader who copies each from the cover is asked for at most three, besides an ISSN.
 
 Proved of what those answers rest on:
-- A citation could mean just the issues that share a day with its date, and a number or a name with its volume and issue, where it gives those.
-- A source serves an issue just if one of its holdings in the file has all of the issue in its range and none of it in a gap, the issue's date has begun, and any embargo's wall has passed it.
-- A loaded catalog has just the journals, issues, sources and institutions that the file lists, with each institution's sources in its order. A name finds just the journals that have had it.
+- A citation could mean just the issues that share a day with its date, and a number or a name with its volume and issue, where it gives those. A falling pair has just its two numbers, and a citation of one could only mean the same pair.
+- A listed `issn` leaves just its own journal, if that has had the cited name, and any other rules out only a shared title. A citation that gives an `issn` is never asked for one.
+- A source serves an issue just if one of its holdings in the file has all of the issue in its range and none of it in a gap, the issue's date has begun, and any embargo's wall has passed it. With an embargo of length zero, a holding serves just what it would with none.
+- A loaded catalog has just the journals, issues, sources and institutions that the file lists, with each institution's sources in its order. A name finds just the journals that have had it, and an `issn` is taken as listed just if the file lists it.
 - A journal's issues are only accepted if they're oldest first, and have no dead end (NOTES.md).
 
 Proved of the reply:
@@ -82,10 +83,10 @@ Proved of the reply:
 - The server sends at most one reply to a request, only to its sender, and with at most three times its bytes. It's worked out from one catalog, for today's date in UTC.
 
 The proofs start from decoded JSON, and say nothing of a lookup that's dropped. So these are only tested:
-- Reading dates, numbers, ISSNs and embargoes from text, which spellings are the same name, and the names of the JSON's fields and statuses.
-- The catalog's other checks, such as that a range's end is one place, and that a sound catalog passes them.
+- Reading dates, numbers, pairs, ISSNs and embargoes from text, when an `issn` counts as left out, which spellings are the same name, and the names of the JSON's fields and statuses.
+- The catalog's other checks, such as that a range's end is one place, and that a sound catalog passes them. One is that no two journals share an ISSN, which is why a citation with an ISSN as its `journal` isn't asked for one.
 - Which of several helpful details helps most.
-- That the server does reply, that the longest reply fits in a datagram, reloading, and how long a catalog takes to load.
+- That the server does reply, that the longest reply fits in a datagram, reloading, a SIGHUP during the first load, and how long a catalog takes to load.
 - That ordinary requests are answered during a flood of vague ones, which are dropped after 10 s. No test floods the server with ordinary requests.
 
 Whole requests, from the catalog's text to the reply's, are also compared with a separate model, on drawn catalogs with irregular issues and every kind of holding.
