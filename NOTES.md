@@ -1,7 +1,7 @@
 # Notes
 
 ## Open questions about the spec
-- **Is a volume that has both issue 1 and a closing `"52/1"` one place?** We say no, since two of its issues share a number. So a holding that ends at just that volume is refused until the end has a date or an issue too. Accepting it would spare the operator that, but would miss a journal that started again at 1.
+- **Is a volume that has both issue 1 and a closing `"52/1"` one place?** We say no, since two of its issues share a number. So a holding that ends at just that volume is refused until the end has enough detail to rule out one of them. Accepting it would spare the operator that, but would miss a journal that started again at 1.
 
 ## Rules that must always hold
 1. If I'm told that an article is available, that one source lets me read today every issue that my citation could mean.
