@@ -1,9 +1,7 @@
 // Chooses among an institution's sources, for the issues that one citation could mean.
 import time { Date }
-import ./holding { Offer, is_open }
+import ./holding { Offer, has_come }
 import ./issues { Issue }
-
-const last_day: Date = Date { year: 9999, month: 12, day: 31 }
 
 // A `rank` is a position among the offers, whose first is the most preferred.
 pub type Verdict =
@@ -29,29 +27,31 @@ pub fn decide(offers: [Offer], candidates: [Issue], today: Date) -> Verdict {
   claim if result is :embargoed(_, until) {
     every day: Date {
       every offer in offers {
-        if offer.serves_all(candidates, day) { until <= day }
+        if today <= day and offer.serves_all(candidates, day) { until <= day }
       }
     }
   }
 
-  // Nobody is turned away from an article that the library may hold.
+  // Nobody is turned away from an article that the library may serve today or later.
   claim if result is :not_held {
-    every day: Date { serves_none(offers, candidates, day) }
+    every day: Date {
+      if today <= day { serves_none(offers, candidates, day) }
+    }
   }
 
   // Nobody is asked for more where a date or a plain no would do.
   claim if result is :undecided {
-    any day: Date { not serves_none(offers, candidates, day) }
+    any day: Date { today <= day and not serves_none(offers, candidates, day) }
   }
 
   claim if result is :undecided and serves_none(offers, candidates, today) {
     every day: Date {
-      every offer in offers { not offer.serves_all(candidates, day) }
+      every offer in offers { day < today or not offer.serves_all(candidates, day) }
     }
   }
 
   (rank, from) = soonest(offers, candidates, today) else {
-    return if serves_any(offers, candidates, last_day) { :undecided } else { :not_held }
+    return if will_serve_any(offers, candidates, today) { :undecided } else { :not_held }
   }
 
   if from == today { return :available(rank) }
@@ -74,20 +74,25 @@ pub spec fn serves_none(offers: [Offer], candidates: [Issue], day: Date) -> Bool
 fn serves_any(offers: [Offer], candidates: [Issue], day: Date) -> Bool {
   claim result == not serves_none(offers, candidates, day)
 
-  offers.any(offer => candidates.any(issue => is_open(offer.opening(issue), day)))
+  offers.any(offer => candidates.any(issue => offer.opening(issue, day) == day))
+}
+
+fn will_serve_any(offers: [Offer], candidates: [Issue], today: Date) -> Bool {
+  claim result == any day: Date { today <= day and not serves_none(offers, candidates, day) }
+
+  offers.any(offer => candidates.any(issue => offer.opening(issue, today) is not none))
 }
 
 // Returns the first day from today on when one offer serves every issue, with that day's preferred
 // offer.
 fn soonest(offers: [Offer], candidates: [Issue], today: Date) -> (Size, Date)? {
-  require not candidates.is_empty()
   claim if result is some((rank, from)) {
     today <= from and is_preferred(offers, rank, candidates, from)
   }
 
   claim every day: Date {
     every offer in offers {
-      if offer.serves_all(candidates, day) { result?.1 == today or is_open(result?.1, day) }
+      if today <= day and offer.serves_all(candidates, day) { has_come(result?.1, day) }
     }
   }
 
@@ -100,13 +105,13 @@ fn soonest(offers: [Offer], candidates: [Issue], today: Date) -> (Size, Date)? {
 
     invariant every day: Date {
       every done in 0..rank {
-        if offers[done].serves_all(candidates, day) { is_open(best?.1, day) }
+        if today <= day and offers[done].serves_all(candidates, day) { has_come(best?.1, day) }
       }
     }
 
-    opening = offer.opening_of_all(candidates) else continue
-    if opening <= today { return (rank, today) }
-    if not is_open(best?.1, opening) { best = (rank, opening) }
+    opening = offer.opening_of_all(candidates, today) else continue
+    if opening == today { return (rank, today) }
+    if not has_come(best?.1, opening) { best = (rank, opening) }
   }
 
   best

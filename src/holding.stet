@@ -20,23 +20,27 @@ pub proof fn empty_embargo_changes_nothing(held: Holding, issue: Issue, day: Dat
   claim held.serves(issue, day) == Holding { ..held, embargo: none }.serves(issue, day)
 }
 
-// An opening is the first day of access, or none if that never comes.
-pub fn is_open(opening: Date?, day: Date) -> Bool { opening is some(first) and first <= day }
+// An opening is the first day of access from a given day on, or none if that never comes.
+pub fn has_come(opening: Date?, day: Date) -> Bool { opening is some(first) and first <= day }
 
 fn sooner(a: Date?, b: Date?) -> Date? {
-  if b is some(day) and not is_open(a, day) { b } else { a }
+  if b is some(day) and not has_come(a, day) { b } else { a }
 }
 
 fn later(a: Date, b: Date) -> Date {
   if a < b { b } else { a }
 }
 
-fn Holding.opening(self, issue: Issue) -> Date? {
-  claim every day: Date { is_open(result, day) == @serves(issue, day) }
+fn Holding.opening(self, issue: Issue, from: Date) -> Date? {
+  claim if result is some(first) { from <= first and @serves(issue, first) }
+  claim every day: Date {
+    if from <= day and @serves(issue, day) { has_come(result, day) }
+  }
 
   if not @range.contains(issue) or @gaps.any(gap => gap.touches(issue)) { return none }
-  wall = @embargo else return issue.date.first
-  later(issue.date.first, try wall.lifts_on(issue.date.last))
+  published = later(from, issue.date.first)
+  wall = @embargo else return published
+  later(published, try wall.lifts_on(issue.date.last))
 }
 
 // All that one source holds of one journal, such as a backfile and a current subscription.
@@ -50,31 +54,34 @@ pub spec fn Offer.serves_all(self, candidates: [Issue], day: Date) -> Bool {
   every issue in candidates { @serves(issue, day) }
 }
 
-pub fn Offer.opening(self, issue: Issue) -> Date? {
-  claim every day: Date { is_open(result, day) == @serves(issue, day) }
+pub fn Offer.opening(self, issue: Issue, from: Date) -> Date? {
+  claim if result is some(first) { from <= first and @serves(issue, first) }
+  claim every day: Date {
+    if from <= day and @serves(issue, day) { has_come(result, day) }
+  }
 
   var earliest: Date? = none
   for at, holding in @holdings {
+    invariant if earliest is some(first) { from <= first and @serves(issue, first) }
     invariant every day: Date {
-      is_open(earliest, day) == any done in @holdings[..at] { done.serves(issue, day) }
+      every done in @holdings[..at] {
+        if from <= day and done.serves(issue, day) { has_come(earliest, day) }
+      }
     }
 
-    earliest = sooner(earliest, holding.opening(issue))
+    earliest = sooner(earliest, holding.opening(issue, from))
   }
 
   earliest
 }
 
-pub fn Offer.opening_of_all(self, candidates: [Issue]) -> Date? {
-  require not candidates.is_empty()
-  claim every day: Date { is_open(result, day) == @serves_all(candidates, day) }
-
-  var latest = try @opening(candidates[0])
-  for at in 1..candidates.size {
-    invariant every day: Date { (latest <= day) == @serves_all(candidates[..at], day) }
-
-    latest = later(latest, try @opening(candidates[at]))
+pub fn Offer.opening_of_all(self, candidates: [Issue], from: Date) -> Date? {
+  claim if result is some(first) { from <= first and @serves_all(candidates, first) }
+  claim every day: Date {
+    if from <= day and @serves_all(candidates, day) { has_come(result, day) }
   }
 
-  latest
+  var first = from
+  for issue in candidates { first = try @opening(issue, first) }
+  first
 }

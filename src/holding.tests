@@ -1,13 +1,18 @@
 import ./samples { awkward_run, day }
 
-fn openings(holdings: [Holding]) -> List<Text> {
+fn openings(holdings: [Holding], from: Str = "2000-01-01") -> List<Text> {
   offer = Offer { source: "Archive", holdings }
-  awkward_run().map(issue => offer.opening(issue)?.text() else "never")
+  awkward_run().map(issue => offer.opening(issue, day(from))?.text() else "never")
 }
 
 test "with no embargo, an issue opens when its date begins" {
   expect openings([Holding {}])
     == ["2020-03-01", "2020-12-01", "2021-06-15", "2021-01-01", "2022-03-01"]
+}
+
+test "an issue that's already open opens on the day that the search starts" {
+  expect openings([Holding {}], from: "2021-02-01")
+    == ["2021-02-01", "2021-02-01", "2021-06-15", "2021-02-01", "2022-03-01"]
 }
 
 test "an embargo counts from the end of an issue's date" {
@@ -33,5 +38,5 @@ test "a backfile isn't hidden by an embargo on the same source's subscription" {
   expect openings(holdings)[..2] == ["2020-03-01", "2026-01-01"]
 
   offer = Offer { source: "Archive", holdings }
-  expect offer.opening_of_all(awkward_run()) == day("2027-01-01")
+  expect offer.opening_of_all(awkward_run(), day("2000-01-01")) == day("2027-01-01")
 }

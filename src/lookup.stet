@@ -132,16 +132,16 @@ spec fn Inquiry.is_answered(self, given: Answer, today: Date) -> Bool {
   }
 
   // Nobody waits for what they might read today, or for a day longer than they have to.
-  if @has_none_open(today) and any day: Date { @is_covered(day) } {
+  if @has_none_open(today) and any day: Date { today <= day and @is_covered(day) } {
     return given is :embargoed(source, until)
       and today < until
       and @prefers(source, until)
       and every day: Date {
-        if @is_covered(day) { until <= day }
+        if today <= day and @is_covered(day) { until <= day }
       }
   }
 
-  if every day: Date { @has_none_open(day) } { return given is :not_held }
+  if every day: Date { day < today or @has_none_open(day) } { return given is :not_held }
 
   // Whichever issue is meant, its reader can give what's asked for, and that rules out another.
   given is :needs(asked) and every meant in @run() {
