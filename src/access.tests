@@ -54,3 +54,16 @@ test "what no source ever serves isn't held" {
   expect verdict([]) == :not_held
   expect verdict([only(2)]) == :not_held
 }
+
+test "what an R wall has passed isn't held, though it once was" {
+  expect verdict([embargoed("R1Y")], "2026-12-31") == :available(0)
+  expect verdict([embargoed("R1Y")], "2027-01-01") == :not_held
+  expect verdict([embargoed("R1Y"), everything], "2027-01-01") == :available(1)
+}
+
+test "nobody is told to wait for a day by which one of the issues has closed" {
+  expect verdict([embargoed("R19M;P12M")]) == :embargoed(0, day("2027-09-01"))
+  expect verdict([embargoed("R18M;P12M")]) == :undecided
+  expect verdict([embargoed("R18M;P12M"), embargoed("P2Y")]) == :embargoed(1, day("2028-01-01"))
+  expect verdict([embargoed("R6M;P6M")]) == :not_held
+}

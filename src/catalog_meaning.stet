@@ -97,7 +97,7 @@ spec fn HoldingEntry.grants(self, run: [Issue], issue: Issue, day: Date) -> Bool
     and every lost in @missing { not has_any(lost, lost, run, issue) }
     and every gap in @gaps { not has_any(gap.from, gap.to, run, issue) }
     and issue.date.first <= day
-    and not (@embargo is some(wall) and wall.withholds(issue.date.last, day))
+    and not (@embargo is some(walls) and walls.withholds(issue.date, day))
 }
 
 spec fn has_all(from: Details, to: Details, run: [Issue], issue: Issue) -> Bool {

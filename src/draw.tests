@@ -167,7 +167,17 @@ fn end(edit rng: Rng, run: [Cover]) -> Cover {
   if rng.below(2) == 0 { Cover {} } else { details(edit rng, run) }
 }
 
-fn wall(edit rng: Rng) -> Wall? {
+// It's sometimes of length zero, which is a mistake.
+fn r_wall(edit rng: Rng) -> Wall? {
+  match rng.below(7) {
+    0 => Wall { length: one_of(edit rng, [0, 1, 31, 366, 730]), unit: "D" }
+    1 => Wall { length: rng.below(37), unit: "M" }
+    2 => Wall { length: rng.below(5), unit: "Y" }
+    else => none
+  }
+}
+
+fn p_wall(edit rng: Rng) -> Wall? {
   match rng.below(5) {
     0 => Wall { length: one_of(edit rng, [0, 1, 30, 365, 366]), unit: "D" }
     1 => Wall { length: rng.below(19), unit: "M" }
@@ -185,7 +195,7 @@ pub fn any_deal(edit rng: Rng, serial: Size, journal: Str, run: [Cover]) -> Deal
   }
 
   range = Stretch { from: end(edit rng, run), to: end(edit rng, run) }
-  Deal { serial, journal, range, missing, gaps, wall: wall(edit rng) }
+  Deal { serial, journal, range, missing, gaps, r_wall: r_wall(edit rng), p_wall: p_wall(edit rng) }
 }
 
 fn sound_deal(edit rng: Rng, serials: [Serial]) -> Deal {

@@ -11,13 +11,15 @@ pub spec fn Holding.serves(self, issue: Issue, day: Date) -> Bool {
   @range.contains(issue)
     and not @gaps.any(gap => gap.touches(issue))
     and issue.date.first <= day
-    and not (@embargo is some(wall) and wall.withholds(issue.date.last, day))
+    and not (@embargo is some(walls) and walls.withholds(issue.date, day))
 }
 
-// Every answer is proved to follow from `serves`, so an embargo of length zero changes none.
+// Every answer is proved to follow from `serves`, so a P wall of length zero changes none.
 pub proof fn empty_embargo_changes_nothing(held: Holding, issue: Issue, day: Date) {
-  require held.embargo is some(wall) and wall.length == 0
-  claim held.serves(issue, day) == Holding { ..held, embargo: none }.serves(issue, day)
+  require held.embargo is some(walls) and walls.opening.length == 0
+  claim held.serves(issue, day)
+    == (Holding { ..held, embargo: none }.serves(issue, day)
+      and if held.embargo?.closing is some(wall) { wall.spans(issue.date.first, day) })
 }
 
 // An opening is the first day of access from a given day on, or none if that never comes.
@@ -39,8 +41,9 @@ fn Holding.opening(self, issue: Issue, from: Date) -> Date? {
 
   if not @range.contains(issue) or @gaps.any(gap => gap.touches(issue)) { return none }
   published = later(from, issue.date.first)
-  wall = @embargo else return published
-  later(published, try wall.lifts_on(issue.date.last))
+  walls = @embargo else return published
+  first = later(published, try walls.opening.passes_on(issue.date.last))
+  if has_come(walls.closing?.passes_on(issue.date.first), first) { none } else { first }
 }
 
 // All that one source holds of one journal, such as a backfile and a current subscription.
@@ -81,7 +84,11 @@ pub fn Offer.opening_of_all(self, candidates: [Issue], from: Date) -> Date? {
     if from <= day and @serves_all(candidates, day) { has_come(result, day) }
   }
 
+  // One issue may close while we wait for another, so go on until none puts the day off.
   var first = from
-  for issue in candidates { first = try @opening(issue, first) }
-  first
+  loop {
+    tried = first
+    for issue in candidates { first = try @opening(issue, first) }
+    if first == tried { return first }
+  }
 }

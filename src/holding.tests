@@ -40,3 +40,17 @@ test "a backfile isn't hidden by an embargo on the same source's subscription" {
   offer = Offer { source: "Archive", holdings }
   expect offer.opening_of_all(awkward_run(), day("2000-01-01")) == day("2027-01-01")
 }
+
+test "an R wall counts from the start of an issue's date" {
+  expect openings([Holding { embargo: Embargo.read("R2Y") }], from: "2022-01-01")
+    == ["never", "never", "2022-01-01", "2022-01-01", "2022-03-01"]
+}
+
+test "an issue that closes may open again through the same source's backfile" {
+  holdings = [Holding { embargo: Embargo.read("R2Y") }, Holding { embargo: Embargo.read("P3Y") }]
+  offer = Offer { source: "Archive", holdings }
+  expect offer.opening_of_all(awkward_run()[..4], day("2020-01-01")) == day("2021-06-15")
+
+  run = each(awkward_run(), awkward_run().reversed())
+  expect offer.opening_of_all(run, day("2020-01-01")) == day("2025-01-01")
+}

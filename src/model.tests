@@ -69,7 +69,8 @@ pub data Deal {
   range: Stretch,
   missing: List<Cover>,
   gaps: List<Stretch>,
-  wall: Wall?,
+  r_wall: Wall?,
+  p_wall: Wall?,
 }
 
 fn Cover.names_issues(self) -> Bool { @volume is not none or @issue is not none }
@@ -130,6 +131,7 @@ fn Stretch.is_sound(self, run: [Cover]) -> Bool {
 
 pub fn Deal.is_sound(self, run: [Cover]) -> Bool {
   @range.is_sound(run)
+    and @r_wall?.length != 0
     and @lost().all(gap => gap.is_sound(run) and any at in 0..run.size { gap.touches(run, at) })
 }
 
@@ -139,32 +141,44 @@ pub data Library { name: Text, vendors: List<Vendor> }  // The most preferred co
 
 pub data World { serials: List<Serial>, vendors: List<Vendor> = [], libraries: List<Library> = [] }
 
-// Every drawn issue is dated within these days, and every embargo lifts within them.
+// Every drawn issue is dated within these days, and every wall passes it within them.
 const calendar: List<Date> =
   Date { year: 2019, month: 1, day: 1 }.through(Date { year: 2032, month: 1, day: 1 })
 
-// An embargo withholds this day, month or year and those just before it.
-fn Wall.withholds(self, published: Date, today: Date) -> Bool {
+// A wall reaches over this day, month or year and those just before it.
+fn Wall.reaches(self, published: Date, today: Date) -> Bool {
   if @length == 0 { return false }
-  first_withheld = match @unit {
+  oldest = match @unit {
     "D" => today.plus_days(1 - @length)
     "M" => today.with_day(1).plus_months(1 - @length)
     else => Date.of(today.year + 1 - @length, 1, 1)
   }
 
-  first_withheld is some(first) and first <= published
+  oldest is some(first) and first <= published
 }
 
-// Returns the first day on which this holding lets the issue be read.
-fn Deal.opens(self, run: [Cover], at: Size) -> Date? {
+// It has no days unless it opens before it closes.
+data Window { opens: Date, closes: Date? }
+
+fn Window.has(self, day: Date) -> Bool {
+  @opens <= day and not (@closes is some(end) and end <= day)
+}
+
+// Returns when this holding lets the issue be read.
+fn Deal.window(self, run: [Cover], at: Size) -> Window? {
   date = run[at].stamp()
   if not (@range.has(run, at, date.first) and @range.has(run, at, date.last)) { return none }
   if @lost().any(gap => gap.touches(run, at)) { return none }
-  calendar[
-    calendar.partition_point(day => {
-      day < date.first or (@wall is some(wall) and wall.withholds(date.last, day))
-    })
-  ]
+  Window {
+    opens: first_day_after(
+      day => day < date.first or (@p_wall is some(wall) and wall.reaches(date.last, day))
+    ),
+    closes: @r_wall.map(wall => first_day_after(day => wall.reaches(date.first, day))),
+  }
+}
+
+fn first_day_after(is_too_soon: fn(Date) -> Bool) -> Date {
+  calendar[calendar.partition_point(day => is_too_soon(day))]
 }
 
 // A citation's `issn`. `written` is its JSON, and `value` is none if that's null or blank.
@@ -201,13 +215,13 @@ pub fn World.right_answers(self, library: Library, cited: Reference, today: Date
   possible = positions(run, cover => cited.details.fits(cover))
   if possible.is_empty() { return [Outcome { status: "unknown_issue" }] }
 
-  // When each vendor opens each of the possible issues.
-  openings = library.vendors.map(vendor => {
+  // When each vendor serves each of the possible issues.
+  windows = library.vendors.map(vendor => {
     deals = vendor.deals.filter(deal => deal.serial == serial)
-    possible.map(at => deals.filter_map(deal => deal.opens(run, at)).min())
+    possible.map(at => deals.filter_map(deal => deal.window(run, at)))
   })
 
-  if settle(library, openings, today) is some(outcome) { return [outcome] }
+  if settle(library, windows, today) is some(outcome) { return [outcome] }
   fair = questions.filter(question => is_fair(question, possible.map(at => run[at])))
   fair.map(question => asking(question))
 }
@@ -222,15 +236,22 @@ fn positions<T>(items: [T], is_wanted: fn(T) -> Bool) -> List<Size> {
 }
 
 // Returns none if it matters which issue is meant.
-fn settle(library: Library, openings: [List<Date?>], today: Date) -> Outcome? {
-  if first_to_cover(openings, today) is some(rank) {
+fn settle(library: Library, windows: [List<List<Window>>], today: Date) -> Outcome? {
+  if first_to_cover(windows, today) is some(rank) {
     return Outcome { status: "available", source: library.vendors[rank].name }
   }
 
-  days = openings.flat_map(row => row.filter_map(opening => opening)).sorted()
-  if (days.first() else return Outcome { status: "not_held" }) <= today { return none }
+  // These are the days on which something opens, with today for what's open already.
+  days = windows
+    .flat_map(vendor => vendor.flat_map(issue => issue))
+    .filter_map(window => {
+      day = if window.opens < today { today } else { window.opens }
+      if window.has(day) { day } else { none }
+    })
+    .sorted()
+  if (days.first() else return Outcome { status: "not_held" }) == today { return none }
   for day in days {
-    if first_to_cover(openings, day) is some(rank) {
+    if first_to_cover(windows, day) is some(rank) {
       return Outcome { status: "embargoed", source: library.vendors[rank].name, available_on: day }
     }
   }
@@ -238,8 +259,8 @@ fn settle(library: Library, openings: [List<Date?>], today: Date) -> Outcome? {
   none
 }
 
-fn first_to_cover(openings: [List<Date?>], day: Date) -> Size? {
-  openings.find_where(row => row.all(opening => opening is some(first) and first <= day))
+fn first_to_cover(windows: [List<List<Window>>], day: Date) -> Size? {
+  windows.find_where(vendor => vendor.all(issue => issue.any(window => window.has(day))))
 }
 
 fn object(members: [Text]) -> Text { `{` + members.join(",") + `}` }
@@ -265,6 +286,13 @@ fn Stretch.written(self) -> Text {
   object([member("from", @from.written()), member("to", @to.written())])
 }
 
+fn Deal.embargo(self) -> Text {
+  var walls = List<Text>()
+  if @r_wall is some(wall) { walls.push("R{wall.length}{wall.unit}") }
+  if @p_wall is some(wall) { walls.push("P{wall.length}{wall.unit}") }
+  walls.join(";")
+}
+
 // An open end is left out.
 fn Deal.written(self) -> Text {
   var members: List<Text> = [
@@ -275,10 +303,7 @@ fn Deal.written(self) -> Text {
 
   if @range.from != Cover {} { members.push(member("from", @range.from.written())) }
   if @range.to != Cover {} { members.push(member("to", @range.to.written())) }
-  if @wall is some(wall) {
-    members.push(member("embargo", "\"P{wall.length}{wall.unit}\""))
-  }
-
+  if @embargo() != "" { members.push(member("embargo", json.quote(@embargo()))) }
   object(members)
 }
 
