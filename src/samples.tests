@@ -53,3 +53,23 @@ pub fn catalog_of(title: Str, covers: [Text], terms: [Str]) -> Text {
 pub fn annual_catalog(size: Size) -> Text {
   catalog_of("Annual", List.filled_by(size, at => `{"date":` + "{1800 + at}}"), [])
 }
+
+pub const kbart_columns: Text = "publication_title|print_identifier|online_identifier|"
+  + "date_first_issue_online|num_first_vol_online|num_first_issue_online|"
+  + "date_last_issue_online|num_last_vol_online|num_last_issue_online|embargo_info|coverage_depth"
+
+// Makes a row under those columns. `journal` and each end are three cells, with bars between them.
+pub fn kbart_row(
+  journal: Str = "|1234-5679|",
+  first: Str = "||",
+  last: Str = "||",
+  embargo: Str = "",
+  depth: Str = "",
+) -> Text {
+  "{journal}|{first}|{last}|{embargo}|{depth}"
+}
+
+// Makes a KBART file, with a tab for each bar.
+pub fn kbart_of(rows: [Text], columns: Str = kbart_columns) -> Text {
+  "{columns}\n{rows.join("\n")}\n".replace("|", "\t")
+}
