@@ -32,7 +32,7 @@ data JournalEntry { titles: List<Name>, issns: List<Issn> = [], issues: List<Iss
 data IssueEntry { date: Period, volume: Label?, issue: IssueLabel? }
 data SourceEntry { name: SourceName, holdings: List<HoldingEntry> }
 
-data HoldingEntry {
+pub data HoldingEntry {
   journal: Name,
   from: Details = Details {},
   to: Details = Details {},

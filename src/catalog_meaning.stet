@@ -92,7 +92,7 @@ spec fn are_ids_of(found: [SourceId], listed: [Name], ids: Map<Text, SourceId>) 
 }
 
 // The entry, as it's written in the file, lets this issue be read on that day.
-spec fn HoldingEntry.grants(self, run: [Issue], issue: Issue, day: Date) -> Bool {
+pub spec fn HoldingEntry.grants(self, run: [Issue], issue: Issue, day: Date) -> Bool {
   has_all(@from, @to, run, issue)
     and every lost in @missing { not has_any(lost, lost, run, issue) }
     and every gap in @gaps { not has_any(gap.from, gap.to, run, issue) }

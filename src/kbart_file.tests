@@ -1,5 +1,5 @@
 import random
-import ./samples { cite, kbart_columns, kbart_of, kbart_row }
+import ./samples { cite, kbart_columns, kbart_of, kbart_line }
 
 fn only_row(contents: [u8]) -> Row {
   sheet = split(contents)
@@ -41,7 +41,7 @@ test "columns are found in any order or case, among others, and cells are trimme
 }
 
 test "blank cells are left out" {
-  expect only_row(kbart_of([kbart_row("||b", first: " |2|")]))
+  expect only_row(kbart_of([kbart_line("||b", first: " |2|")]))
     == Row { title: "", identifiers: ["b"], first: cite("", "2"), last: cite(""), embargo: none }
 }
 
@@ -64,8 +64,8 @@ test "a file needs its first line, but no rows" {
 
 test "a row may stop short only of columns that are ignored, and can't run over" {
   columns = "{kbart_columns}|notes"
-  expect fault_in(kbart_of([kbart_row() + each("", "|x")], columns)) == ""
-  expect fault_in(kbart_of([kbart_row() + "||"], columns))
+  expect fault_in(kbart_of([kbart_line() + each("", "|x")], columns)) == ""
+  expect fault_in(kbart_of([kbart_line() + "||"], columns))
     == "the row has 13 cells, but the first line has 12"
   expect fault_in(kbart_of(["|1234-5679|||||||"], columns)) == "the row stops short of embargo_info"
 }
@@ -73,16 +73,16 @@ test "a row may stop short only of columns that are ignored, and can't run over"
 test "a row has to be UTF-8 even in an ignored column, whose name needn't be" {
   latin: List<u8> = ['\t', 0xe9, '\n']
   header = concat([kbart_columns.replace("|", "\t"), latin])
-  row = kbart_row().replace("|", "\t")
+  row = kbart_line().replace("|", "\t")
   expect fault_in(concat([header, row])) == ""
   expect fault_in(concat([header, row, latin])) == "the row isn't UTF-8"
 }
 
 test "a cell that can't be read is named, with what it should be" {
-  expect fault_in(kbart_of([kbart_row(depth: "abstracts")]))
+  expect fault_in(kbart_of([kbart_line(depth: "abstracts")]))
     == `coverage_depth is "abstracts", but must be fulltext or blank`
-  expect fault_in(kbart_of([kbart_row(embargo: "12 months")]))
+  expect fault_in(kbart_of([kbart_line(embargo: "12 months")]))
     .starts_with(`embargo_info is "12 months", but must be an embargo such as P30D`)
-  expect fault_in(kbart_of([kbart_row(last: "2025-02-30|1|1")]))
+  expect fault_in(kbart_of([kbart_line(last: "2025-02-30|1|1")]))
     .starts_with(`date_last_issue_online is "2025-02-30", but must be a date such as`)
 }

@@ -59,7 +59,7 @@ pub const kbart_columns: Text = "publication_title|print_identifier|online_ident
   + "date_last_issue_online|num_last_vol_online|num_last_issue_online|embargo_info|coverage_depth"
 
 // Makes a row under those columns. `journal` and each end are three cells, with bars between them.
-pub fn kbart_row(
+pub fn kbart_line(
   journal: Str = "|1234-5679|",
   first: Str = "||",
   last: Str = "||",
