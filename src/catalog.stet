@@ -1,4 +1,5 @@
 // All that the server knows, arranged for lookups. catalog_file builds it.
+import system
 import time { Date }
 import ./holding { Holding, Offer }
 import ./issues { Issue }
@@ -9,7 +10,14 @@ import ./names { Issn }
 pub type JournalId = Size
 pub type SourceId = Size
 
-pub data Source { name: Text, holdings: Map<JournalId, List<Holding>> = Map() }
+pub type FileName = Text where system.FileName.of(it) is not none, "must be a file's plain name"
+
+pub data Source {
+  name: Text,
+  kbart: FileName? = none,
+  holdings: Map<JournalId, List<Holding>> = Map(),
+}
+
 pub data Institution { sources: List<SourceId> }  // The most preferred comes first.
 
 pub data Catalog {

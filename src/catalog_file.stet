@@ -4,7 +4,7 @@ part catalog_meaning
 
 import json { Json }
 import time { Date }
-import ./catalog { Catalog, Institution, JournalId, Source, SourceId }
+import ./catalog { Catalog, FileName, Institution, JournalId, Source, SourceId }
 import ./embargo { Embargo }
 import ./holding { Holding }
 import ./issue_label { IssueLabel }
@@ -30,7 +30,11 @@ data JournalEntry { titles: List<Name>, issns: List<Issn> = [], issues: List<Iss
   where not titles.is_empty(), "needs a title"
 
 data IssueEntry { date: Period, volume: Label?, issue: IssueLabel? }
-data SourceEntry { name: SourceName, holdings: List<HoldingEntry> }
+data SourceEntry { name: SourceName, holdings: List<HoldingEntry>?, kbart: FileName? }
+
+fn SourceEntry.own_holdings(self) -> [HoldingEntry] {
+  if @holdings is some(listed) { listed } else { [] }
+}
 
 pub data HoldingEntry {
   journal: Name,
@@ -51,6 +55,7 @@ pub Mistake is Shown {
   fn text(self) -> LogLine { "{@place}: {@reason}" }
 }
 
+// Its sources have just their own holdings. kbart.load adds those in their files.
 pub fn parse(contents: [u8]) -> Catalog fails Mistake {
   claim if succeeds {
     json.decode_strict<CatalogEntry>(contents) returns file and file.describes(result)
@@ -192,13 +197,19 @@ fn read_sources(built: Catalog, entries: [SourceEntry]) -> (List<Source>, Map<Te
 fn read_source(built: Catalog, entry: SourceEntry, source_place: Str) -> Source {
   claim if succeeds {
     result.name == entry.name
-      and is_read_from(result, entry.holdings, built.journals_by_name, built.journals)
+      and result.kbart == entry.kbart
+      and is_read_from(result, entry.own_holdings(), built.journals_by_name, built.journals)
   }
 
-  var source = Source { name: entry.name }
-  for at, held in entry.holdings {
+  if entry.holdings is none and entry.kbart is none {
+    fail Mistake { place: "{source_place}.holdings", reason: "is needed" }
+  }
+
+  var source = Source { name: entry.name, kbart: entry.kbart }
+  for at, held in entry.own_holdings() {
     invariant source.name == entry.name
-      and is_read_from(source, entry.holdings[..at], built.journals_by_name, built.journals)
+      and source.kbart == entry.kbart
+      and is_read_from(source, entry.own_holdings()[..at], built.journals_by_name, built.journals)
 
     place = "{source_place}.holdings[{at}]"
     journal = match built.journals_named(held.journal) {

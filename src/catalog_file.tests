@@ -131,6 +131,15 @@ test "sources and institutions have names of their own" {
     == "institutions[0].sources[1]: names a source that isn't listed"
 }
 
+test "a source needs holdings or a KBART file, which has a plain name" {
+  expect mistake_in_sources(`{"name":"S"}`) == "sources[0].holdings: is needed"
+  expect mistake_in_sources(`{"name":"S","kbart":"All titles..txt"}`) == ""
+
+  name = json.quote(each("../v.txt", "/v.txt", "a/v.txt", "./v.txt", "..", ".", "", "v\0"))
+  expect mistake_in_sources(`{"name":"S","kbart":` + name + "}")
+    == "sources[0].kbart: must be a file's plain name"
+}
+
 test "a syntax error is reported with its line" {
   expect mistake_in("\{\nx") == "the file: must be JSON, but has a syntax error at line 2, column 1"
 }

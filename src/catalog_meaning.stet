@@ -61,7 +61,9 @@ spec fn are_sources_of(
   journals: [Journal],
 ) -> Bool {
   sources.size == entries.size and every id, entry in entries {
-    sources[id].name == entry.name and is_read_from(sources[id], entry.holdings, by_name, journals)
+    sources[id].name == entry.name
+      and sources[id].kbart == entry.kbart
+      and is_read_from(sources[id], entry.own_holdings(), by_name, journals)
   }
 }
 

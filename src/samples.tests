@@ -73,3 +73,13 @@ pub fn kbart_line(
 pub fn kbart_of(rows: [Text], columns: Str = kbart_columns) -> Text {
   "{columns}\n{rows.join("\n")}\n".replace("|", "\t")
 }
+
+const demo: [u8] = embed "../demo/catalog.json"
+
+// Makes a catalog of the demo's journals, which Northfield has from the source Vendor.
+pub fn vendor_catalog(sources: Str = `{"name":"Vendor","kbart":"v.txt"}`) -> Text {
+  demo.cut_bytes(`"sources"`).0.utf8_lossy()
+    + `"sources":[`
+    + sources
+    + `],"institutions":[{"name":"Northfield","sources":["Vendor"]}]}`
+}
