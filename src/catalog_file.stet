@@ -69,9 +69,7 @@ pub fn parse(contents: [u8]) -> Catalog fails Mistake {
     }
   }
 
-  file = json.decode_strict<CatalogEntry>(contents) catch e {
-    fail Mistake { place: if e.path.is_empty() { "the file" } else { e.path }, reason: e.reason }
-  }
+  file = json.decode_strict<CatalogEntry>(contents) catch e { fail mistake_of(e) }
 
   var built = Catalog {
     journals_by_name: index_names(file.journals),
@@ -83,6 +81,25 @@ pub fn parse(contents: [u8]) -> Catalog fails Mistake {
   built.sources = sources
   built.institutions = read_institutions(source_ids, file.institutions)
   built
+}
+
+fn mistake_of(error: json.Error) -> Mistake {
+  Mistake {
+    place: if error.path.is_empty() { "the file" } else { error.path },
+    reason: error.reason,
+  }
+}
+
+// Just enough of a catalog to tell which files have to be read before it's parsed.
+data Outline is Json { sources: List<SourceOutline> = [] }
+data SourceOutline { kbart: FileName? }
+
+pub fn kbart_names(contents: [u8]) -> List<FileName> fails Mistake {
+  outline = json.decode_strict<Outline>(contents, ignores_unknown_names: true) catch e {
+    fail mistake_of(e)
+  }
+
+  Set.of(outline.sources.filter_map(source => source.kbart)).keys()
 }
 
 fn index_names(entries: [JournalEntry]) -> Map<Text, List<JournalId>> {

@@ -11,14 +11,17 @@ pub data Loaded { known: Catalog, reports: List<Report> }
 pub data Report { file: FileName, used: Int = 0, skipped: List<Skipped> = [] }
 pub data Skipped { line: Int, reason: Text }
 
+pub fn Report.counts(self) -> LogLine { "{@used} used, {@skipped.size} skipped" }
+
+// `files` has each file that the catalog names, or is empty if there's no folder to read them from.
 pub fn load(contents: [u8], files: Map<Text, List<u8>>) -> Loaded fails Mistake {
   var known = catalog_file.parse(contents), reports = List<Report>()
   for id in 0..known.sources.size {
     file = known.sources[id].kbart else continue
-    sheet = kbart_file.split(
-      files.get(file) else panic("the caller reads each file that's named")
-    ) catch e {
-      fail Mistake { place: "sources[{id}].kbart", reason: "the file {file} {e.reason}" }
+    place = "sources[{id}].kbart"
+    bytes = files.get(file) else fail Mistake { place, reason: "needs the option --kbart" }
+    sheet = kbart_file.split(bytes) catch e {
+      fail Mistake { place, reason: "the file {file} {e.reason}" }
     }
 
     (source, report) = with_rows(known, known.sources[id], file, sheet)

@@ -1,4 +1,4 @@
-// journal-access --listen HOST:PORT --catalog FILE
+// journal-access --listen HOST:PORT --catalog FILE [--kbart FOLDER]
 //
 // A UDP server that tells a search page which library source covers each article.
 
@@ -12,7 +12,8 @@ import settings
 import tasks
 import time { Date }
 import ./catalog { Catalog }
-import ./catalog_file
+import ./catalog_file { Mistake }
+import ./kbart { Report }
 import ./protocol
 
 const max_datagram_size = 65_536
@@ -28,7 +29,10 @@ claim never uses Udp.reply except [handle_datagram]
 data Options is cli.Cli {
   listen: net.Address,  // where to listen for datagrams
   catalog: cli.File,    // the JSON file of journals, sources and institutions
+  kbart: cli.File?,     // the folder of the KBART files that its sources name
 }
+
+data Inputs { catalog: Path, kbart: Path? }
 
 // A request keeps the catalog that it began with, so a reload can't split its answers.
 type Latest { known: Frozen<Catalog> }
@@ -43,20 +47,38 @@ shared port LatestCatalog = Latest { get, set }
 shared port VaguePlaces = Semaphore
 shared port VagueTurns = Semaphore
 
+// The two are frozen apart, so that the server can keep the catalog without the skipped rows.
+data Load { known: Frozen<Catalog>, reports: Frozen<List<Report>> }
+
 // A catalog that doesn't fit in memory fails like any other bad one, and doesn't end the server.
-fn load_catalog(path: Path) -> Frozen<Catalog> {
-  tasks.isolated(() => read_catalog(path)) catch tasks.StopReport(stop) {
+fn load_catalog(inputs: Inputs) -> Load {
+  tasks.isolated(() => read_catalog(inputs)) catch tasks.StopReport(stop) {
     fail settings.invalid("--catalog", "{stop}")
   }
 }
 
-// Parses on another thread, so that requests are answered during a reload.
-fn read_catalog(path: Path) -> Frozen<Catalog> {
-  contents = io.read(path)
-  parsed = cores.compute(() => Frozen.of(catalog_file.parse(contents))) catch e {
-    fail settings.invalid("--catalog", "{e}")
+fn read_catalog(inputs: Inputs) -> Load {
+  contents = io.read(inputs.catalog)
+  files = read_kbart_files(inputs, contents)
+  in_background(() => {
+    loaded = kbart.load(contents, files)
+    Load { known: Frozen.of(loaded.known), reports: Frozen.of(loaded.reports) }
+  })
+}
+
+fn read_kbart_files(inputs: Inputs, contents: [u8]) -> Map<Text, List<u8>> {
+  var files = Map<Text, List<u8>>()
+  folder = inputs.kbart else return files
+  for name in in_background(() => catalog_file.kbart_names(contents)) {
+    files[name] = io.read("{folder}/{name}")
   }
 
+  files
+}
+
+// Parses on another thread, so that requests are answered during a reload.
+inline fn in_background<T: Copy + Owned>(parse: pure fn() -> T fails Mistake) -> T {
+  parsed = cores.compute(parse) catch e { fail settings.invalid("--catalog", "{e}") }
   parsed else fail settings.invalid("--catalog", "the server stopped while it was being read")
 }
 
@@ -67,10 +89,10 @@ fn count_hangups() -> Int? {
 }
 
 // If the file is replaced during a load that succeeds, watch_catalog takes up the new one.
-fn load_first_catalog(path: Path) -> Frozen<Catalog> {
+fn load_first_catalog(inputs: Inputs) -> Load {
   loop {
     hangups = count_hangups()
-    return load_catalog(path) catch e {
+    return load_catalog(inputs) catch e {
       if count_hangups() == hangups { fail e }
       Log.line("reading the catalog again, after SIGHUP: {e}")
       continue
@@ -78,12 +100,18 @@ fn load_first_catalog(path: Path) -> Frozen<Catalog> {
   }
 }
 
-fn watch_catalog(path: Path) {
+// Logs each KBART file's counts, and returns the catalog to serve.
+fn Load.announce(take self) -> Frozen<Catalog> {
+  for report in @reports.value { Log.line("loaded {report.file}: {report.counts()}") }
+  @known
+}
+
+fn watch_catalog(inputs: Inputs) {
   settings.on_reload(
-    [path],
+    [inputs.catalog],
     catalog_check_interval,
-    _ => load_catalog(path),
-    known => LatestCatalog.set(known),
+    _ => load_catalog(inputs),
+    load => LatestCatalog.set(load.announce()),
   )
 }
 
@@ -156,11 +184,12 @@ fn main() -> u8 {
   claim before load_catalog(_) { Reload.wait called }
 
   options = cli.read<Options>("journal-access") catch e { return cli.report(e) }
-  path = options.catalog.path()
-  known = load_first_catalog(path) catch e {
+  inputs = Inputs { catalog: options.catalog.path(), kbart: options.kbart?.path() }
+  load = load_first_catalog(inputs) catch e {
     return io.report(2, "journal-access: can't load the catalog: {e}")
   }
 
+  known = load.announce()
   _serving = serving.begin()
   socket = net.listen_udp(options.listen.host, options.listen.port) catch e {
     return io.report(1, "journal-access: {e}")
@@ -173,7 +202,7 @@ fn main() -> u8 {
       VagueTurns = Semaphore.new(max_vague_lookups) {
     was_told_to_stop = tasks.cancel_when(
       () => serve(socket),
-      () => tasks.cancel_when(() => { _ = Signal.wait_for_term() }, () => watch_catalog(path)),
+      () => tasks.cancel_when(() => { _ = Signal.wait_for_term() }, () => watch_catalog(inputs)),
     )
     if was_told_to_stop { 0 } else { io.report(1, "journal-access: the socket failed") }
   }

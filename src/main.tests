@@ -2,7 +2,7 @@
 import server/scenarios {
   checkpoint, move_clock, reload_config, run_command, send_sigterm, udp_connect_to, write_bytes,
 }
-import ./samples { annual_catalog }
+import ./samples { annual_catalog, kbart_line, kbart_of, vendor_catalog }
 
 with scenarios
 
@@ -120,5 +120,47 @@ test "clients that send vague requests together are each answered" {
     }))
 
     expect replies.all(reply => reply == `{"answers":[` + answers + "]}")
+  })
+}
+
+fn with_vendor(rows: [Text], autostart: Bool = true, scenario: fn()) {
+  (contents, file) = (vendor_catalog(), kbart_of(rows))
+  scenarios.run(
+    main,
+    autostart: autostart,
+    settings: ["--listen", "127.0.0.1:8090", "--catalog", "catalog.json", "--kbart", "kbart"],
+    files: [("catalog.json", contents.bytes), ("kbart/v.txt", file.bytes)],
+    () => {
+      set_clock("2027-01-08T12:00:00Z")
+      if autostart { udp_connect_to("page", scenarios.port) }
+      scenario()
+    },
+  )
+}
+
+const from_vendor = `{"answers":[{"status":"available","source":"Vendor"}]}`
+const not_held = `{"answers":[{"status":"not_held"}]}`
+
+fn ask_for_2024() -> Text {
+  send("page", `{"institution":"Northfield","citations":[{"journal":"Pond Life","date":2024}]}`)
+}
+
+const from_2025: Text = kbart_of([kbart_line(first: "2025||")])
+
+test "each load reads the KBART files, and logs just their counts" {
+  with_vendor([kbart_line(), kbart_line(depth: "abstracts")], () => {
+    expect ask_for_2024() == from_vendor
+    reload_config([("kbart/v.txt", from_2025.bytes)])
+    expect ask_for_2024() == not_held
+    expect scenarios.Checkpoint {}.log_lines().filter(line => line.contains("v.txt"))
+      == ["loaded v.txt: 1 used, 1 skipped", "loaded v.txt: 1 used, 0 skipped"]
+  })
+}
+
+test "the server doesn't start without a source's KBART file" {
+  (option, reason) = each(("", "needs the option --kbart"), ("--kbart elsewhere", "v.txt"))
+  with_vendor([], autostart: false, () => {
+    ended = run_command("--listen 127.0.0.1:8090 --catalog catalog.json {option}")
+    expect ended.exit_code == 2 and ended.stderr.contains(reason)
   })
 }
