@@ -1,4 +1,5 @@
 // journal-access --listen HOST:PORT --catalog FILE [--kbart FOLDER]
+// journal-access --check --catalog FILE [--kbart FOLDER]
 //
 // A UDP server that tells a search page which library source covers each article.
 
@@ -27,10 +28,11 @@ const max_vague_lookups = 2
 claim never uses Udp.reply except [handle_datagram]
 
 data Options is cli.Cli {
-  listen: net.Address,  // where to listen for datagrams
-  catalog: cli.File,    // the JSON file of journals, sources and institutions
-  kbart: cli.File?,     // the folder of the KBART files that its sources name
-}
+  listen: net.Address?,  // where to listen for datagrams, which is required without --check
+  catalog: cli.File,     // the JSON file of journals, sources and institutions
+  kbart: cli.File?,      // the folder of the KBART files that its sources name
+  check: Bool,           // load everything, report the KBART rows that are skipped, and exit
+} where check or listen is not none, "--listen is needed"
 
 data Inputs { catalog: Path, kbart: Path? }
 
@@ -104,6 +106,11 @@ fn load_first_catalog(inputs: Inputs) -> Load {
 fn Load.announce(take self) -> Frozen<Catalog> {
   for report in @reports.value { Log.line("loaded {report.file}: {report.counts()}") }
   @known
+}
+
+fn print_report(report: Report) {
+  for row in report.skipped { Console.print("{report.file}:{row.line}: {row.reason}") }
+  Console.print("{report.file}: {report.counts()}")
 }
 
 fn watch_catalog(inputs: Inputs) {
@@ -189,14 +196,20 @@ fn main() -> u8 {
     return io.report(2, "journal-access: can't load the catalog: {e}")
   }
 
+  if options.check {
+    for report in load.reports.value { print_report(report) }
+    return 0
+  }
+
+  address = options.listen else panic("only --check can do without it")
   known = load.announce()
   _serving = serving.begin()
-  socket = net.listen_udp(options.listen.host, options.listen.port) catch e {
+  socket = net.listen_udp(address.host, address.port) catch e {
     return io.report(1, "journal-access: {e}")
   }
 
   port = LocalPort.of_socket(socket) else panic("a socket that listens has a port")
-  Console.line("listening on {options.listen.line_with_port(port)}")
+  Console.line("listening on {address.line_with_port(port)}")
   with LatestCatalog = Latest { known },
       VaguePlaces = Semaphore.new(max_vague_requests),
       VagueTurns = Semaphore.new(max_vague_lookups) {

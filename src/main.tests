@@ -1,6 +1,7 @@
 // These tests run the real main on a simulated network and clock.
 import server/scenarios {
   checkpoint, move_clock, reload_config, run_command, send_sigterm, udp_connect_to, write_bytes,
+  write_file,
 }
 import ./samples { annual_catalog, kbart_line, kbart_of, vendor_catalog }
 
@@ -162,5 +163,44 @@ test "the server doesn't start without a source's KBART file" {
   with_vendor([], autostart: false, () => {
     ended = run_command("--listen 127.0.0.1:8090 --catalog catalog.json {option}")
     expect ended.exit_code == 2 and ended.stderr.contains(reason)
+  })
+}
+
+const check = "--check --catalog catalog.json --kbart kbart"
+
+test "--check reports on each source's file, in the catalog's order, and doesn't listen" {
+  sources = `{"name":"Z","kbart":"Z list.txt"},{"name":"Own","holdings":[]},`
+    + `{"name":"Vendor","kbart":"v.txt"},{"name":"Again","kbart":"Z list.txt","holdings":[{"journal":"Pond Life"}]}`
+  with_vendor([kbart_line("Nowhere||"), "", kbart_line(), "short"], autostart: false, () => {
+    write_file("catalog.json", vendor_catalog(sources))
+    write_file("kbart/Z list.txt", from_2025)
+    ended = run_command(check + each("", " --listen 127.0.0.1:8090"))
+    expect ended.exit_code == 0 and ended.stderr == ""
+    expect ended.stdout.lines() == [
+      "Z list.txt: 1 used, 0 skipped",
+      `v.txt:2: no journal has the title "Nowhere"`,
+      "v.txt:5: the row stops short of print_identifier",
+      "v.txt: 1 used, 2 skipped",
+      "Z list.txt:2: the source's own holdings name this journal, and are used instead",
+      "Z list.txt: 0 used, 1 skipped",
+    ]
+  })
+}
+
+test "--check refuses a file outside the folder, even if it's there" {
+  with_vendor([], autostart: false, () => {
+    write_file("catalog.json", vendor_catalog().replace("v.txt", "../v.txt"))
+    write_file("v.txt", from_2025)
+    ended = run_command(check)
+    expect ended.exit_code == 2 and ended.stdout == "" and ended.stderr.contains("plain name")
+  })
+}
+
+test "only --check can do without --listen" {
+  scenarios.run(main, autostart: false, files: [("catalog.json", demo)], () => {
+    expect run_command("--check --catalog catalog.json") == scenarios.CommandResult {}
+    ended = run_command("--catalog catalog.json")
+    expect ended.exit_code == 2
+      and ended.stderr == "journal-access: --listen is needed (see --help)\n"
   })
 }
