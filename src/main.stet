@@ -15,6 +15,7 @@ import time { Date }
 import ./catalog { Catalog }
 import ./catalog_file { Mistake }
 import ./kbart { Report }
+import ./kbart_folder
 import ./protocol
 
 const max_datagram_size = 65_536
@@ -60,6 +61,7 @@ fn load_catalog(inputs: Inputs) -> Load {
 }
 
 fn read_catalog(inputs: Inputs) -> Load {
+  kbart_folder.stop_watching()  // This load takes up any change so far.
   contents = io.read(inputs.catalog)
   files = read_kbart_files(inputs, contents)
   in_background(() => {
@@ -69,13 +71,8 @@ fn read_catalog(inputs: Inputs) -> Load {
 }
 
 fn read_kbart_files(inputs: Inputs, contents: [u8]) -> Map<Text, List<u8>> {
-  var files = Map<Text, List<u8>>()
-  folder = inputs.kbart else return files
-  for name in in_background(() => catalog_file.kbart_names(contents)) {
-    files[name] = io.read("{folder}/{name}")
-  }
-
-  files
+  folder = inputs.kbart else return Map()
+  kbart_folder.read_and_watch(folder, in_background(() => catalog_file.kbart_names(contents)))
 }
 
 // Parses on another thread, so that requests are answered during a reload.
@@ -111,6 +108,15 @@ fn Load.announce(take self) -> Frozen<Catalog> {
 fn print_report(report: Report) {
   for row in report.skipped { Console.print("{report.file}:{row.line}: {row.reason}") }
   Console.print("{report.file}: {report.counts()}")
+}
+
+// on_reload always loads at its first check, so starting it again takes up a changed KBART file. It
+// can't be given those files to watch, since each catalog may name different ones.
+fn watch_inputs(inputs: Inputs) {
+  folder = inputs.kbart else return watch_catalog(inputs)
+  while not tasks.is_canceled() {
+    tasks.cancel_when(() => watch_catalog(inputs), () => kbart_folder.wait_for_change(folder))
+  }
 }
 
 fn watch_catalog(inputs: Inputs) {
@@ -215,7 +221,7 @@ fn main() -> u8 {
       VagueTurns = Semaphore.new(max_vague_lookups) {
     was_told_to_stop = tasks.cancel_when(
       () => serve(socket),
-      () => tasks.cancel_when(() => { _ = Signal.wait_for_term() }, () => watch_catalog(inputs)),
+      () => tasks.cancel_when(() => { _ = Signal.wait_for_term() }, () => watch_inputs(inputs)),
     )
     if was_told_to_stop { 0 } else { io.report(1, "journal-access: the socket failed") }
   }

@@ -1,7 +1,7 @@
 // These tests run the real main on a simulated network and clock.
 import server/scenarios {
-  checkpoint, move_clock, reload_config, run_command, send_sigterm, udp_connect_to, write_bytes,
-  write_file,
+  becomes_true, checkpoint, move_clock, reload_config, run_command, send_sigterm, udp_connect_to,
+  wait, write_bytes, write_file,
 }
 import ./samples { annual_catalog, kbart_line, kbart_of, vendor_catalog }
 
@@ -202,5 +202,96 @@ test "only --check can do without --listen" {
     ended = run_command("--catalog catalog.json")
     expect ended.exit_code == 2
       and ended.stderr == "journal-access: --listen is needed (see --help)\n"
+  })
+}
+
+// Renames a new file over the old one, and sends no signal.
+fn replace_file(path: Path, contents: [u8]) {
+  scenarios.main_host().run_function(() => io.save(path, contents) catch e { panic("{e}") })
+}
+
+test "a KBART file that's replaced is taken up, and a broken one leaves the answers as they were" {
+  with_vendor([kbart_line()], () => {
+    wait(each(0s, 20s))
+    expect ask_for_2024() == from_vendor
+    replace_file("kbart/v.txt", from_2025)
+    expect becomes_true(8s, () => ask_for_2024() == not_held)
+
+    since = checkpoint()
+    replace_file("kbart/v.txt", kbart_of([kbart_line()]).replace("embargo_info", "notes"))
+    expect becomes_true(8s, () => since.was_logged("lacks the column embargo_info"))
+    expect ask_for_2024() == not_held and run_command(check).exit_code == 2
+  })
+}
+
+test "a file that a new catalog names is watched, even before it's there" {
+  with_vendor([kbart_line()], () => {
+    replace_file("catalog.json", vendor_catalog().replace("v.txt", "w.txt"))
+    wait(100s)  // By now, the failed reload is seldom retried.
+    expect ask_for_2024() == from_vendor
+    replace_file("kbart/w.txt", from_2025)
+    expect becomes_true(8s, () => ask_for_2024() == not_held)
+    replace_file("kbart/w.txt", kbart_of([kbart_line()]))
+    expect becomes_true(8s, () => ask_for_2024() == from_vendor)
+  })
+}
+
+test "a file that has been emptied doesn't hold up a catalog that no longer names it" {
+  with_vendor([kbart_line()], () => {
+    replace_file("kbart/v.txt", "")
+    wait(20s)
+    expect ask_for_2024() == from_vendor
+    reload_config([
+      ("catalog.json", vendor_catalog(`{"name":"Vendor","holdings":[]}`).into_bytes()),
+    ])
+    expect ask_for_2024() == not_held
+  })
+}
+
+test "nothing is loaded for a file that isn't named, or for one that's still being written" {
+  with_vendor([kbart_line()], () => {
+    wait(20s)
+    since = checkpoint()
+    replace_file("kbart/other.txt", from_2025)
+    wait(20s)
+    for count in 1..=30 {
+      write_file("kbart/v.txt", kbart_of(List.filled(count, kbart_line())))
+      wait(500ms)
+    }
+
+    wait(60s)
+    expect since.log_lines() == ["loaded v.txt: 30 used, 0 skipped"]
+  })
+}
+
+type Change = replace_v | replace_w | name_v | name_w | signal
+
+test "however changes and signals are timed, the latest files end up in use" (
+  changes: [(Change, u8); 6],
+) {
+  with_vendor([], () => {
+    var rows: Map<Text, Int> = Map.of_pairs([("v.txt", 0), ("w.txt", 0)]), named = "v.txt"
+    replace_file("kbart/w.txt", kbart_of([]))
+    for at, (change, pause) in changes {
+      name: Text = if change is :replace_v | :name_v { "v.txt" } else { "w.txt" }
+      match change {
+        :replace_v | :replace_w => {
+          rows[name] = at + 1
+          replace_file("kbart/{name}", kbart_of(List.filled(at + 1, kbart_line())))
+        }
+        :name_v | :name_w => {
+          named = name
+          replace_file("catalog.json", vendor_catalog().replace("v.txt", name))
+        }
+        :signal => reload_config([])
+      }
+
+      wait(50ms * pause)
+    }
+
+    // A catalog that's replaced twice may get its old inode back, and then takes a second check.
+    wait(catalog_check_interval * 2 + 1s)
+    counts = scenarios.Checkpoint {}.log_lines().filter(line => line.starts_with("loaded "))
+    expect counts.last() == "loaded {named}: {rows[named]} used, 0 skipped"
   })
 }
