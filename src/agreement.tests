@@ -5,8 +5,10 @@ import time { Date }
 import ./catalog { Catalog }
 import ./catalog_file
 import ./draw
+import ./kbart
 import ./model { IssnField, Library, Outcome, Reference, Serial, Vendor, World }
 import ./protocol
+import ./samples { kbart_of }
 
 // The file is on both sides so that a failure shows it.
 fn expect_accepted(world: World, is_sound: Bool) {
@@ -133,5 +135,37 @@ test "a reader who gives each detail that's asked for gets an answer" (seed: u64
         Reference { ..cited, details: cited.details.adding(question, meant) }
       }
     }
+  }
+}
+
+test "each KBART row is reported, or is just the holding that the model writes for it" (seed: u64) {
+  var rng = random.new(seed)
+  drawn = draw.world(edit rng)
+  own = Vendor { name: "S", deals: drawn.vendors[0].deals.first_items(rng.below(2)) }
+  var rewritten = copy own, rows = List<Text>(), skipped = List<Int>()
+  for line in 2..12 {
+    row = draw.listing(edit rng, drawn.serials)
+    rows.push(row.written())
+    if drawn.deal_for(own, row) is some(deal) {
+      rewritten.deals.push(deal)
+    } else {
+      skipped.push(line)
+    }
+  }
+
+  library = Library { name: "North", vendors: [rewritten] }
+  by_hand = World { ..drawn, vendors: [rewritten], libraries: [library] }
+  contents =
+    World { ..by_hand, vendors: [own] }.file().replace(`"holdings"`, `"kbart":"v.txt","holdings"`)
+  var files = Map<Text, List<u8>>()
+  files["v.txt"] = kbart_of(rows).into_bytes()
+  loaded = kbart.load(contents, files)
+
+  expect (loaded.reports[0].skipped.map(row => row.line), rows) == (skipped, rows)
+  expect loaded.reports[0].used == rows.size - skipped.size
+  expect loaded.known.sources[0].holdings == catalog_file.parse(by_hand.file()).sources[0].holdings
+  for serial in drawn.serials {
+    cited = draw.reference(edit rng, serial)
+    _ = ask(by_hand, loaded.known, library, [cited], draw.today(edit rng))
   }
 }

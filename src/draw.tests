@@ -3,7 +3,8 @@ import json
 import random { Rng }
 import time { Date }
 import ./model {
-  Cover, Deal, IssnField, Library, Reference, Serial, Stamp, Stretch, Tag, Vendor, Wall, World,
+  Cover, Deal, IssnField, Library, Listing, Reference, Serial, Stamp, Stretch, Tag, Vendor, Wall,
+  World,
 }
 
 const shared_title = "Notes"  // Both journals have had it.
@@ -242,6 +243,39 @@ pub fn world(edit rng: Rng) -> World {
   }
 
   World { serials, vendors, libraries }
+}
+
+// A vendor may pad an end's date, or cover issues on either side of those that are listed.
+fn padded(edit rng: Rng, exact: Cover, run: [Cover]) -> Cover {
+  first = (exact.date else return exact).first
+  day = match rng.below(8) {
+    0..=2 => first
+    3 => Date { ..first, month: 1, day: 1 }
+    4 => shifted(run[0].stamp().first, -rng.below(2))
+    5 => shifted(run[run.size - 1].stamp().last, rng.below(2))
+    else => return exact
+  }
+
+  Cover { ..exact, date: Stamp { text: "{day}", first: day, last: day } }
+}
+
+// Returns a KBART row that may be skipped.
+pub fn listing(edit rng: Rng, serials: [Serial]) -> Listing {
+  at = rng.below(serials.size)
+  Serial { titles, issn, run } = serials[at]
+  var deal = any_deal(edit rng, at, issn, run)
+  deal.range = Stretch {
+    from: padded(edit rng, deal.range.from, run),
+    to: padded(edit rng, deal.range.to, run),
+  }
+
+  identifiers: List<Text> = ["", "", "", issn, issn, issn, serials[0].issn, "0000-0000", "n/a"]
+  Listing {
+    title: one_of(edit rng, titles + ["Unlisted"]),
+    identifiers: [one_of(edit rng, identifiers), one_of(edit rng, identifiers)],
+    depth: one_of(edit rng, ["", "", "", "fulltext", "FullText", "abstracts"]),
+    deal,
+  }
 }
 
 // It may be this journal's ISSN, another's, an unlisted one, a title, not text, or empty.

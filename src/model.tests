@@ -141,6 +141,55 @@ pub data Library { name: Text, vendors: List<Vendor> }  // The most preferred co
 
 pub data World { serials: List<Serial>, vendors: List<Vendor> = [], libraries: List<Library> = [] }
 
+// A row of a KBART file. Of `deal`, it has only the range and the walls.
+pub data Listing { title: Text, identifiers: List<Text>, depth: Text, deal: Deal }
+
+// Returns the holding that a row stands for, or none if it's skipped.
+pub fn World.deal_for(self, vendor: Vendor, row: Listing) -> Deal? {
+  [serial] = positions(@serials, serial => {
+    if row.identifiers == ["", ""] {
+      serial.titles.has(row.title)
+    } else {
+      row.identifiers.has(serial.issn)
+    }
+  }) else return none
+
+  if not ["", "fulltext"].has(row.depth.lower_ascii()) { return none }
+  if vendor.deals.any(own => own.serial == serial) { return none }
+
+  Serial { issn, run, .. } = @serials[serial]
+  Stretch { from, to } = row.deal.range
+  range = Stretch { from: from.as_end(run), to: to.issue_of_day(run) else to.as_end(run) }
+  deal = Deal { ..row.deal, serial, journal: issn, range, missing: [], gaps: [] }
+  if deal.is_sound(run) { deal } else { none }
+}
+
+fn Cover.as_end(self, run: [Cover]) -> Cover {
+  date = @date else return self
+  if not @names_issues() { return self }
+
+  years = Stamp {
+    text: "{date.first.year}/{date.last.year}",
+    first: Date { ..date.first, month: 1, day: 1 },
+    last: Date { ..date.last, month: 12, day: 31 },
+  }
+
+  vague = Cover { ..self, date: years }
+  later = run.count(cover => date.last < cover.stamp().first)
+  earlier = run.count(cover => cover.stamp().last < date.first)
+  if run.any(cover => vague.fits(cover)) or max(later, earlier) < run.size {
+    vague
+  } else {
+    Cover { date }
+  }
+}
+
+fn Cover.issue_of_day(self, run: [Cover]) -> Cover? {
+  day = try Date.parse((try @date).text)
+  [at] = positions(run, cover => cover.stamp().first == day) else return none
+  if @names_issues() { none } else { run[at] }
+}
+
 // Every drawn issue is dated within these days, and every wall passes it within them.
 const calendar: List<Date> =
   Date { year: 2019, month: 1, day: 1 }.through(Date { year: 2032, month: 1, day: 1 })
@@ -305,6 +354,16 @@ fn Deal.written(self) -> Text {
   if @range.to != Cover {} { members.push(member("to", @range.to.written())) }
   if @embargo() != "" { members.push(member("embargo", json.quote(@embargo()))) }
   object(members)
+}
+
+fn Cover.cells(self) -> Text {
+  "{@date?.text else ""}|{@volume?.text else ""}|{@issue?.text else ""}"
+}
+
+// Its cells have bars between them.
+pub fn Listing.written(self) -> Text {
+  ends = "{@deal.range.from.cells()}|{@deal.range.to.cells()}"
+  "{@title}|{@identifiers.join("|")}|{ends}|{@deal.embargo()}|{@depth}"
 }
 
 fn Serial.written(self) -> Text {
