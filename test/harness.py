@@ -27,8 +27,8 @@ def address():
     return f"127.0.0.1:{os.environ['PORT']}"
 
 
-def start_server(**options):
-    command = [os.environ["PROGRAM"], "--listen", address(), "--catalog", "catalog.json"]
+def start_server(arguments=(), **options):
+    command = [os.environ["PROGRAM"], "--listen", address(), "--catalog", "catalog.json", *arguments]
     return subprocess.Popen(command, stdout=subprocess.PIPE, bufsize=0, **options)
 
 
