@@ -78,6 +78,8 @@ pub fn Offer.opening(self, issue: Issue, from: Date) -> Date? {
   earliest
 }
 
+fn Offer.has_closing_wall(self) -> Bool { @holdings.any(held => held.embargo?.closing is not none) }
+
 pub fn Offer.opening_of_all(self, candidates: [Issue], from: Date) -> Date? {
   claim if result is some(first) { from <= first and @serves_all(candidates, first) }
   claim every day: Date {
@@ -89,6 +91,6 @@ pub fn Offer.opening_of_all(self, candidates: [Issue], from: Date) -> Date? {
   loop {
     tried = first
     for issue in candidates { first = try @opening(issue, first) }
-    if first == tried { return first }
+    if first == tried or not @has_closing_wall() { return first }
   }
 }
