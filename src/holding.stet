@@ -89,8 +89,23 @@ pub fn Offer.opening_of_all(self, candidates: [Issue], from: Date) -> Date? {
   // One issue may close while we wait for another, so go on until none puts the day off.
   var first = from
   loop {
+    invariant from <= first and every day: Date {
+      if from <= day and @serves_all(candidates, day) { first <= day }
+    }
+
     tried = first
-    for issue in candidates { first = try @opening(issue, first) }
+    for at, issue in candidates {
+      invariant tried <= first and every day: Date {
+        if from <= day and @serves_all(candidates, day) { first <= day }
+      }
+
+      invariant if first == tried or not @has_closing_wall() {
+        @serves_all(candidates[..at], first)
+      }
+
+      first = try @opening(issue, first)
+    }
+
     if first == tried or not @has_closing_wall() { return first }
   }
 }
