@@ -65,7 +65,6 @@ pub fn Offer.opening(self, issue: Issue, from: Date) -> Date? {
 
   var earliest: Date? = none
   for at, holding in @holdings {
-    invariant if earliest is some(first) { from <= first and @serves(issue, first) }
     invariant every day: Date {
       every done in @holdings[..at] {
         if from <= day and done.serves(issue, day) { has_come(earliest, day) }
