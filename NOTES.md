@@ -43,5 +43,6 @@
 - Beside a volume or issue, a row's date that runs into another year stands for all of those years. An end that fits several places is skipped, and doesn't fall back on its date.
 - A skipped row is reported once, with the first fault that's found.
 - Sources may share a KBART file, and each gets its own report.
+- A KBART file that's a symbolic link to somewhere outside its folder can't be read.
 - A lookup that isn't finished in 10 s, or that arrives when too many are waiting, gets no reply.
 - A request is vague if its citations could mean over 5,000 issues in all. Vague ones are worked on two at a time, in a line with 256 places, and other requests go past that line.
