@@ -78,7 +78,10 @@ fn read_kbart_files(inputs: Inputs, contents: [u8]) -> Map<Text, List<u8>> {
 // Parses on another thread, so that requests are answered during a reload.
 inline fn in_background<T: Copy + Owned>(parse: pure fn() -> T fails Mistake) -> T {
   parsed = cores.compute(parse) catch e { fail settings.invalid("--catalog", "{e}") }
-  parsed else fail settings.invalid("--catalog", "the server stopped while it was being read")
+  parsed else fail settings.invalid(
+    "--catalog",
+    "a KBART file changed or the server stopped while it was being read",
+  )
 }
 
 // Returns how many SIGHUPs have arrived, without waiting for one.
