@@ -1,7 +1,7 @@
 # Notes
 
 ## Open questions about the spec
-- **Should a first date that's padded to the middle of an issue take that issue in?** We say no, since only a last date is said to name an issue. So a KBART row from 2024-06-15, with no volume or issue, leaves out the issue dated 2024-06, and isn't reported.
+- **What should give way when links make a reply too long for a datagram?** Fifty answers with a 1,500-byte sign-in link are over the 65,507 bytes that can be sent, and no reply at all would break rules 5 and 14. We send every answer, and leave links out: in the citations' order, each answer keeps its link if there's still room for it. Nothing in the reply says that a link was left out, and asking about fewer citations gets it.
 
 ## Rules that must always hold
 1. If I'm told that an article is available, that one source lets me read today every issue that my citation could mean.
@@ -16,6 +16,8 @@
 10. A `P` wall of length zero changes no answer.
 11. Every row of a KBART file is either used or reported, and a skipped row changes no answer.
 12. A used row gives just the access that its holding would give in the catalog.
+13. If I'm given a link, it belongs to a holding of the named source that lets me read today every issue that I could mean.
+14. A link never changes an answer's status, source, date or detail.
 
 ## Other rules
 - There's no sign-in, so anyone who can reach the port may ask about any institution.
@@ -41,6 +43,9 @@
 - A line of a KBART file that has only tabs and spaces is blank, and the first line that isn't blank names the columns. Empty cells count toward a row's length.
 - A row's identifier that isn't a listed ISSN is ignored if the other one is. Its title is looked up as a holding's `journal` is.
 - Beside a volume or issue, a row's date that runs into another year stands for all of those years. An end that fits several places is skipped, and doesn't fall back on its date.
+- A first date in the middle of an issue leaves that issue out. So a row from 2024-06-15, with no volume or issue, doesn't serve the issue dated 2024-06, and isn't reported.
+- A row that isn't UTF-8 is skipped, even if the fault is only in its `title_url`.
+- A holding's `url` isn't trimmed, so a space before it refuses the catalog. One that's null counts as left out, as a null `embargo` does.
 - A skipped row is reported once, with the first fault that's found.
 - Sources may share a KBART file, and each gets its own report.
 - A KBART file that's a symbolic link to somewhere outside its folder can't be read.
