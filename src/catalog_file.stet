@@ -11,6 +11,7 @@ import ./issue_label { IssueLabel }
 import ./issues { Details, Issue }
 import ./journal { Journal }
 import ./label { Label }
+import ./link { Link }
 import ./names { Issn }
 import ./period { Period }
 import ./span { Span }
@@ -43,6 +44,7 @@ pub data HoldingEntry {
   missing: List<Details> = [],
   gaps: List<GapEntry> = [],
   embargo: Embargo?,
+  url: Link? = none,
 }
 
 data GapEntry { from: Details, to: Details }
@@ -269,7 +271,12 @@ fn read_holding(entry: HoldingEntry, run: [Issue], place: Str) -> Holding {
     gaps.push(read_gap(gap.from, gap.to, run, "{place}.gaps[{at}]"))
   }
 
-  Holding { range: read_span(entry.from, entry.to, run, place), gaps, embargo: entry.embargo }
+  Holding {
+    range: read_span(entry.from, entry.to, run, place),
+    gaps,
+    embargo: entry.embargo,
+    url: entry.url,
+  }
 }
 
 // A gap with no issue in it is probably mistyped, which would leave a missing issue available.

@@ -120,6 +120,17 @@ test "a slip that would widen a holding is refused" {
     == "holdings[0].gaps[0]: ends before it begins"
 }
 
+test "a holding's url has to be a link, unless it's null" {
+  expect mistake_in_holding(`{"journal":"A","url":` + each(`"HTTP://v.example"`, "null") + "}")
+    == ""
+
+  url = each(`"www.v.example"`, `""`, `" https://v.example"`)
+  expect mistake_in_holding(`{"journal":"A"},{"journal":"A","url":` + url + "}")
+    == "holdings[1].url: must be a link that begins with http:// or https://"
+  expect mistake_in_holding(`{"journal":"A","url":` + each("7", `["https://v.example"]`) + "}")
+    == "holdings[0].url: must be a string"
+}
+
 test "sources and institutions have names of their own" {
   source = `{"name":"S","holdings":[]}`
   expect mistake_in_sources("{source},{source}") == "sources[1]: has the name of an earlier one"

@@ -2,9 +2,15 @@
 import time { Date }
 import ./embargo { Embargo }
 import ./issues { Issue }
+import ./link { Link }
 import ./span { Span }
 
-pub data Holding { range: Span = Span {}, gaps: List<Span> = [], embargo: Embargo? = none }
+pub data Holding {
+  range: Span = Span {},
+  gaps: List<Span> = [],
+  embargo: Embargo? = none,
+  url: Link? = none,
+}
 
 // Where an issue's date is vague, each doubt counts against access.
 pub spec fn Holding.serves(self, issue: Issue, day: Date) -> Bool {

@@ -196,6 +196,16 @@ test "--check refuses a file outside the folder, even if it's there" {
   })
 }
 
+test "--check names the holding whose url isn't a link" {
+  url = each(`"www.v.example"`, `""`, "7")
+  source = `{"name":"Vendor","holdings":[{"journal":"Pond Life","url":` + url + "}]}"
+  with_vendor([], autostart: false, () => {
+    write_file("catalog.json", vendor_catalog(source))
+    ended = run_command(check)
+    expect ended.exit_code == 2 and ended.stderr.contains(`"sources[0].holdings[0].url": `)
+  })
+}
+
 test "only --check can do without --listen" {
   scenarios.run(main, autostart: false, files: [("catalog.json", demo)], () => {
     expect run_command("--check --catalog catalog.json") == scenarios.CommandResult {}
