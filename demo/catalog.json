@@ -36,13 +36,23 @@
     {
       "name": "Publisher Direct",
       "holdings": [
-        {"journal": "Freshwater Ecology", "from": {"date": "2025"}, "to": {"date": "2030"}}
+        {
+          "journal": "Freshwater Ecology",
+          "from": {"date": "2025"},
+          "to": {"date": "2030"},
+          "url": "https://pd.example/fe"
+        }
       ]
     },
     {
       "name": "Scholars Archive",
       "holdings": [
-        {"journal": "1234-5679", "missing": [{"date": "2024", "issue": 2}], "embargo": "P5Y"},
+        {
+          "journal": "1234-5679",
+          "missing": [{"date": "2024", "issue": 2}],
+          "embargo": "P5Y",
+          "url": "https://sa.example/pl"
+        },
         {"journal": "1111-1119", "from": {"volume": 8}, "embargo": "P6M"}
       ]
     },

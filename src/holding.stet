@@ -114,3 +114,10 @@ pub fn Offer.opening_of_all(self, candidates: [Issue], from: Date) -> Date? {
     if first == tried or not @has_closing_wall() { return first }
   }
 }
+
+// Holdings that only cover the issues together give no link, since either might be the wrong one.
+pub fn Offer.link_for(self, candidates: [Issue], day: Date) -> Link? {
+  @holdings.first_where(held => {
+    held.url is not none and candidates.all(issue => held.opening(issue, day) == day)
+  })?.url
+}

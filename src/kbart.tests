@@ -24,7 +24,7 @@ fn Loaded.tally(self) -> Text {
   "{@reports[0].used} {@reports[0].skipped.map(row => row.line)}"
 }
 
-const available: Answer = :available("Vendor")
+const available: Answer = :available("Vendor", none)
 
 test "a row with padded dates covers its first and last issues, and no more" {
   loaded = load_rows([kbart_line(first: "2024-01-01|2|2", last: "2025-03-01||")])

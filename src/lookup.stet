@@ -8,13 +8,14 @@ import ./detail { Detail }
 import ./holding { Offer }
 import ./issues { Details, Issue }
 import ./journal { Journal }
+import ./link { Link }
 import ./names { Issn }
 
 pub data Citation { journal: Text, issn: CitedIssn = :left_out, details: Details }
 pub type CitedIssn = left_out | well_formed(Issn) | malformed
 
 pub type Answer =
-  | available(source: Text)
+  | available(source: Text, url: Link?)
   | embargoed(source: Text, until: Date)
   | needs(Detail)
   | needs_issn  // Several journals have had the cited title.
@@ -105,7 +106,7 @@ fn answer_in(
   }
 
   match access.decide(offers, candidates, today) {
-    :available(rank) => :available(offers[rank].source)
+    :available(rank) => :available(offers[rank].source, offers[rank].link_for(candidates, today))
     :embargoed(rank, until) => :embargoed(offers[rank].source, until)
     :not_held => :not_held
     :undecided => {
@@ -128,7 +129,7 @@ spec fn Inquiry.is_answered(self, given: Answer, today: Date) -> Bool {
 
   // One source is enough, whatever the institution's others lack or withhold.
   if @is_covered(today) {
-    return given is :available(source) and @prefers(source, today)
+    return given is :available(source, _) and @prefers(source, today)
   }
 
   // Nobody waits for what they might read today, or for a day longer than they have to.

@@ -51,7 +51,7 @@ fn start_of(month: Int) -> Date {
 
 // Returns none where a detail is needed.
 fn Library.expected(self, slots: [Int], now: Month) -> Answer? {
-  if @first_to_cover(slots, now) is some(rank) { return :available("S{rank}") }
+  if @first_to_cover(slots, now) is some(rank) { return :available("S{rank}", none) }
   if slots.any(slot => @first_to_cover([slot], now) is not none) { return none }
   for month in now..=60 {
     if @first_to_cover(slots, month) is some(rank) { return :embargoed("S{rank}", start_of(month)) }

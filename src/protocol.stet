@@ -5,6 +5,7 @@ import time { Date }
 import unicode
 import ./catalog { Catalog, Institution }
 import ./issues { Details }
+import ./link { Link }
 import ./lookup { Answer, Citation, CitedIssn }
 import ./names { Issn }
 
@@ -48,6 +49,7 @@ type Status =
 data AnswerJson {
   status: Status,
   source: Text? = none,
+  url: Link? = none,
   available_on: Date? = none,
   detail: Text? = none,
   reason: Text? = none,
@@ -186,8 +188,9 @@ fn read_issn(field: json.RawJson?) -> CitedIssn {
 
 // What a client that follows README.md takes an answer to say, or none if its fields don't add up.
 spec fn AnswerJson.meaning(self) -> Answer? {
+  if @url is not none and @status != :available { return none }
   match (@status, @source, @available_on, @detail) {
-    (:available, some(source), none, none) => :available(source)
+    (:available, some(source), none, none) => :available(source, @url)
     (:embargoed, some(source), some(until), none) => :embargoed(source, until)
     (:needs_detail, none, none, some("date")) => :needs(:date)
     (:needs_detail, none, none, some("volume")) => :needs(:volume)
@@ -204,7 +207,7 @@ fn answer_json(answer: Answer) -> AnswerJson {
   claim result.meaning() == answer
 
   match answer {
-    :available(source) => AnswerJson { status: :available, source }
+    :available(source, url) => AnswerJson { status: :available, source, url }
     :embargoed(source, until) => AnswerJson { status: :embargoed, source, available_on: until }
     :needs(detail) => AnswerJson { status: :needs_detail, detail: detail.name }
     :needs_issn => AnswerJson { status: :needs_detail, detail: "issn" }

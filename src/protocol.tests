@@ -1,5 +1,5 @@
 import ./catalog_file
-import ./samples { annual_catalog, catalog_of, day }
+import ./samples { annual_catalog, catalog_of, day, vendor_catalog }
 
 const demo: [u8] = embed "../demo/catalog.json"
 
@@ -79,7 +79,7 @@ test "every name of a renamed journal finds the issues on both sides of the chan
   )
   expect_answer(
     `{"date":"2026","journal":` + name + "}",
-    `{"status":"available","source":"Publisher Direct"}`,
+    `{"status":"available","source":"Publisher Direct","url":"https://pd.example/fe"}`,
   )
 }
 
@@ -275,7 +275,7 @@ test "any other issn changes nothing beside a title that only one journal has ha
   issn = each(`"2434-561X"`, `"0000-0000"`, `"n/a"`, `["1234-5679"]`, `"\ud800"`, "1e999")
   expect_answer(
     `{"journal":"Pond Life","date":2025,"issn":` + issn + "}",
-    `{"status":"available","source":"Publisher Direct"}`,
+    `{"status":"available","source":"Publisher Direct","url":"https://pd.example/fe"}`,
   )
 }
 
@@ -317,4 +317,85 @@ test "an embargo of length zero doesn't hold an annual back, though one of a day
   expect answer_from(annual, `"date":2027`) == available
   expect answer_from(annual, `"date":2028`) == next_year
   expect answer_from(annual_under("P1D"), `"date":2027`) == next_year
+}
+
+fn pond_life(date: Str) -> Text { `{"journal":"Pond Life","date":` + json.quote(date) + "}" }
+
+fn reply_from(file: [u8], request: Str) -> Text? {
+  respond(catalog_file.parse(file), request, day("2027-01-08"))
+}
+
+fn expect_dated(file: [u8], date: Str, answer: Str) {
+  expect reply_from(file, request_for([pond_life(date)])) == reply_with([answer])
+}
+
+// An empty url is left out.
+fn url_member(url: Str) -> Text {
+  if url == "" { "" } else { `,"url":` + json.quote(url) }
+}
+
+fn available_from(source: Str, url: Str = "") -> Text {
+  `{"status":"available","source":` + json.quote(source) + url_member(url) + "}"
+}
+
+fn held(url: Str, terms: Str = `"gaps":[]`) -> Text {
+  `{"journal":"Pond Life",` + terms + url_member(url) + "}"
+}
+
+fn source_of(name: Str, holdings: [Text]) -> Text {
+  `{"name":` + json.quote(name) + `,"holdings":[` + holdings.join(",") + "]}"
+}
+
+fn vendor_with(holdings: [Text]) -> Text { vendor_catalog(source_of("Vendor", holdings)) }
+
+test "an available answer has its holding's link, and no other status has one" {
+  expect_dated(
+    demo,
+    "2025",
+    `{"status":"available","source":"Publisher Direct","url":"https://pd.example/fe"}`,
+  )
+  expect_dated(demo, "2023", available_from("Print Stacks"))
+  expect_dated(demo, "2024", needs("issue"))
+  expect reply_from(demo, request_for([pond_life("2023")]).replace("Northfield", "Lakeside"))
+    == reply_with([
+      `{"status":"embargoed","source":"Scholars Archive","available_on":"2028-01-01"}`,
+    ])
+}
+
+test "holdings that only cover a citation together give no link" {
+  file = vendor_with([
+    held("https://v.example/old", `"to":{"date":2024}`),
+    held("https://v.example/new", `"from":{"date":2025}`),
+  ])
+  expect_dated(file, "2023", available_from("Vendor", "https://v.example/old"))
+  expect_dated(file, "2026", available_from("Vendor", "https://v.example/new"))
+  expect_dated(file, "2024/2025", available_from("Vendor"))
+}
+
+test "the link is from the first holding that has one and serves the citation today" {
+  file = vendor_with([
+    held(""),
+    held("https://v.example/a", `"embargo":"P2Y"`),
+    held("https://v.example/b"),
+  ])
+  expect_dated(file, "2025", available_from("Vendor", "https://v.example/a"))
+  expect_dated(file, "2026", available_from("Vendor", "https://v.example/b"))
+}
+
+test "a source isn't preferred for its link, and doesn't lend it to another" {
+  stacks = source_of("Stacks", [held("", `"to":{"date":2024}`)])
+  vendor = source_of("Vendor", [held("http://v.example/j")])
+  file = vendor_catalog("{stacks},{vendor}").replace(`["Vendor"]`, `["Stacks","Vendor"]`)
+  expect_dated(file, "2024", available_from("Stacks"))
+  expect_dated(file, "2025", available_from("Vendor", "http://v.example/j"))
+}
+
+const sign_in: Text = "https://login.example/?to=" + "a".repeat(1500)
+
+test "a long link needs padding, and is then sent whole" {
+  (file, request) = (vendor_with([held(sign_in)]), request_for([pond_life("2025")]))
+  refusal = json.decode<Reply>(try reply_from(file, request))
+  expect request.size < 200 and refusal.error == :needs_padding
+  expect reply_from(file, request.pad_end(try refusal.pad_to))
+    == reply_with([available_from("Vendor", sign_in)])
 }
