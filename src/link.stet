@@ -1,10 +1,12 @@
 // Where a reader finds a journal at a source.
 
-// Only its scheme is checked, and it's passed on just as it was written.
-pub type Link { written: Text }
+// Only its scheme is checked. It may be of any length, so answers share its text.
+pub type Link { written: Frozen<Text> }
+
+pub fn Link.size(self) -> Size { @written.value.size }
 
 pub Link is Shown {
-  fn text(self) -> Text { @written }
+  fn text(self) -> Text { @written.value }
 }
 
 pub Link is FromText {
@@ -13,7 +15,7 @@ pub Link is FromText {
   fn read(text: Str) -> Link? {
     start = text.first_bytes(8).lower_ascii()
     if start.starts_with("http://") or start.starts_with("https://") {
-      Link { written: text }
+      Link { written: Frozen.of(copy text) }
     } else {
       none
     }

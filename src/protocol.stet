@@ -18,6 +18,8 @@ const max_ordinary_breadth = 100 * max_citations
 // This is the ratio that QUIC allows for an address that it hasn't checked.
 const max_amplification = 3
 
+const max_reply_size = 65_507  // This is the most that UDP can carry over IPv4.
+
 type RequestId = Text where it.size <= 100
 
 // Just enough of a request to recognize it, and to address a refusal.
@@ -77,7 +79,7 @@ pub fn respond(known: Catalog, datagram: [u8], today: Date) -> Text? {
   }
 
   reply = try full_reply(known, datagram, today)
-  text = json.encode(reply)
+  text = reply.encode_to_fit()
   allowance = max_amplification * datagram.size
   if text.size <= allowance { return text }
 
@@ -85,6 +87,35 @@ pub fn respond(known: Catalog, datagram: [u8], today: Date) -> Text? {
   refusal = json.encode(Reply { id: reply.id, error: :needs_padding, pad_to })
   if refusal.size <= allowance { refusal } else { none }
 }
+
+// A reply that's too long can't be sent at all, so it gives up links to keep its answers.
+fn Reply.encode_to_fit(self) -> Text {
+  if @as_datagram() is some(whole) { return whole }
+  answers = @answers else return json.encode(self)
+
+  var kept = answers.map(answer => answer.without_link())
+  for at, answer in answers {
+    kept[at] = answer
+    if Reply { ..self, answers: copy kept }.as_datagram() is none {
+      kept[at] = answer.without_link()
+    }
+  }
+
+  json.encode(Reply { ..self, answers: kept })
+}
+
+// Returns its JSON, or none if that's too long. Links that can't fit aren't even encoded.
+fn Reply.as_datagram(self) -> Text? {
+  if @answers is some(answers) and answers.sum(answer => answer.link_size()) > max_reply_size {
+    return none
+  }
+
+  text = json.encode(self)
+  if text.size <= max_reply_size { text } else { none }
+}
+
+fn AnswerJson.link_size(self) -> Int { @url?.size() else 0 }
+fn AnswerJson.without_link(self) -> AnswerJson { AnswerJson { ..self, url: none } }
 
 // Returns whether a request's citations could mean so many issues that it may be slow to answer.
 pub fn is_vague(known: Catalog, datagram: [u8]) -> Bool {

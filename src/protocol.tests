@@ -399,3 +399,33 @@ test "a long link needs padding, and is then sent whole" {
   expect reply_from(file, request.pad_end(try refusal.pad_to))
     == reply_with([available_from("Vendor", sign_in)])
 }
+
+test "links that would overflow a datagram are left out, and every answer is still sent" {
+  (file, request) = (vendor_with([held(sign_in)]), request_for(List.filled(50, pond_life("2025"))))
+  pad_to = try json.decode<Reply>(try reply_from(file, request)).pad_to
+  sent = try reply_from(file, request.pad_end(pad_to))
+  expect sent == reply_with(
+    List.filled(41, available_from("Vendor", sign_in)) + List.filled(9, available_from("Vendor"))
+  )
+  expect sent.size <= 65_507 and pad_to == sent.size.ceil_div(3)
+}
+
+test "a link is kept if it fits to the byte, and one that doesn't fit crowds out no other" {
+  short = "https://v.example/new"
+  start = "https://v.example/" + each("", "é", `"`, "\u{1}").repeat(1000)
+  used = reply_with([available_from("Vendor", start), available_from("Vendor")]).size
+  (spare, has_long, has_short) = each(
+    (url_member(short).size, true, true),
+    (url_member(short).size - 1, true, false),
+    (0, true, false),
+    (-1, false, true),
+    (-200_000, false, true),
+  )
+  long = start + "a".repeat(65_507 - used - spare)
+  file = vendor_with([held(long, `"to":{"date":2024}`), held(short)])
+  expect reply_from(file, request_for([pond_life("2023"), pond_life("2026")]).pad_end(21_836))
+    == reply_with([
+      available_from("Vendor", if has_long { long } else { "" }),
+      available_from("Vendor", if has_short { short } else { "" }),
+    ])
+}
