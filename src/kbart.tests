@@ -1,5 +1,5 @@
 import ./lookup { Answer, Citation }
-import ./samples { cite, day, kbart_line, kbart_of, vendor_catalog }
+import ./samples { cite, day, kbart_columns, kbart_line, kbart_of, vendor_catalog }
 
 fn load_file(file: [u8], contents: Str) -> Loaded {
   var files = Map<Text, List<u8>>()
@@ -155,4 +155,44 @@ test "a row with any bytes in a cell is used or reported, and spoils no other" (
   loaded = load_file(file, vendor_catalog())
   expect loaded.answer("", "1111-1119") == available
   expect loaded.tally() == "2 []" or (loaded.tally() == "1 [3]" and loaded.answer("") == :not_held)
+}
+
+// Returns the link that comes with Pond Life's 2025, from a file whose rows are all used.
+fn link_from(rows: [Text], columns: Str = "{kbart_columns}|title_url") -> Text? {
+  loaded = load_file(kbart_of(rows, columns), vendor_catalog())
+  expect loaded.tally() == "{rows.size} []"
+  :available("Vendor", url) = loaded.answer("2025") else panic("it should be available")
+  url?.text()
+}
+
+test "the first title_url column counts, wherever it is, even if its cell isn't a link" {
+  columns = " Title_URL |{kbart_columns}|title_url"
+  expect link_from(["http://a|{kbart_line()}{each("|http://b", "")}"], columns) == "http://a"
+  expect link_from(["{each("", "n/a")}|{kbart_line()}|http://b"], columns) is none
+}
+
+test "the link is from the first row that has one and serves the citation by itself" {
+  rows: List<Text> = [
+    "{kbart_line()}|n/a",
+    "{kbart_line("|1111-1119|")}|http://other",
+    "{kbart_line(first: "2025-09||")}|http://part",
+    "{kbart_line(embargo: "R2Y")}|http://closed",
+    "{kbart_line(first: "2025||")}|http://z\r",
+    "{kbart_line()}|http://a",
+  ]
+  expect link_from(rows) == "http://z"
+}
+
+test "a skipped row doesn't lend its link to the source's own holding" {
+  loaded = load_file(
+    kbart_of(["{kbart_line()}|http://a"], "{kbart_columns}|title_url"),
+    vendor_catalog(`{"name":"Vendor","kbart":"v.txt","holdings":[{"journal":"Pond Life"}]}`),
+  )
+  expect loaded.tally() == "0 [2]" and loaded.answer("2025") == available
+}
+
+test "a first date in the middle of an issue leaves that issue out" {
+  loaded = load_rows([kbart_line(first: "2024-06-15||")])
+  expect loaded.tally() == "1 []"
+  expect loaded.answer("2024-06") == :not_held and loaded.answer("2024-09") == available
 }

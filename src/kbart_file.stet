@@ -5,6 +5,7 @@ import ./embargo { Embargo }
 import ./issue_label { IssueLabel }
 import ./issues { Details }
 import ./label { Label }
+import ./link { Link }
 import ./period { Period }
 
 type Column =
@@ -20,8 +21,9 @@ type Column =
   | embargo_info
   | coverage_depth
 
-// `positions` has each column's place in a line, in the order of Column.all.
-pub type Header { width: Size, positions: List<Size> }
+// `positions` has each column's place in a line, in the order of Column.all. title_url is apart
+// from those, since a file may lack it or repeat it, and a row may stop short of it.
+pub type Header { width: Size, positions: List<Size>, url_position: Size? }
 
 pub data Line { number: Int, bytes: [u8] }
 pub data Sheet { header: Header, rows: List<Line> }
@@ -33,6 +35,7 @@ pub data Row {
   first: Details,
   last: Details,
   embargo: Embargo?,
+  url: Link? = none,
 }
 
 // Each reason says what a librarian has to correct.
@@ -71,11 +74,15 @@ fn read_header(line: Str) -> Header fails BadFile {
     positions.push(at)
   }
 
-  Header { width: names.size, positions }
+  Header {
+    width: names.size,
+    positions,
+    url_position: names.find_where(name => name == "title_url"),
+  }
 }
 
-// One row's cells, in the order of Column.all.
-type Cells { texts: List<Str> }
+// One row's cells, in the order of Column.all, and its title_url if it has one.
+type Cells { texts: List<Str>, url: Str? }
 
 fn Header.cells(self, line: [u8]) -> Cells fails BadRow {
   cells = cells_of(line.utf8() else fail BadRow { reason: "the row isn't UTF-8" })
@@ -87,7 +94,8 @@ fn Header.cells(self, line: [u8]) -> Cells fails BadRow {
     fail BadRow { reason: "the row stops short of {Column.all[column].name}" }
   }
 
-  Cells { texts: @positions.map(at => cells[at]) }
+  url = if @url_position is some(at) { cells.get(at) } else { none }
+  Cells { texts: @positions.map(at => cells[at]), url }
 }
 
 pub fn Header.read_row(self, line: [u8]) -> Row fails BadRow {
@@ -105,6 +113,7 @@ pub fn Header.read_row(self, line: [u8]) -> Row fails BadRow {
     first: cells.end(:date_first_issue_online, :num_first_vol_online, :num_first_issue_online),
     last: cells.end(:date_last_issue_online, :num_last_vol_online, :num_last_issue_online),
     embargo: cells.value<Embargo>(:embargo_info),
+    url: if cells.url is some(cell) { Link.read(cell) } else { none },
   }
 }
 

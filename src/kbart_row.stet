@@ -59,6 +59,7 @@ pub fn read_holding(row: Row, run: [Issue]) -> Holding fails BadRow {
   Holding {
     range: read_range(unpadded(row.first, run), last_end(row.last, run), run),
     embargo: row.embargo,
+    url: row.url,
   }
 }
 
@@ -82,6 +83,7 @@ pub spec fn as_entry(row: Row, run: [Issue]) -> HoldingEntry {
     from: unpadded(row.first, run),
     to: last_end(row.last, run),
     embargo: row.embargo,
+    url: row.url,
   }
 }
 

@@ -3,7 +3,7 @@ import server/scenarios {
   becomes_true, checkpoint, move_clock, reload_config, run_command, send_sigterm, udp_connect_to,
   wait, write_bytes, write_file,
 }
-import ./samples { annual_catalog, kbart_line, kbart_of, vendor_catalog }
+import ./samples { annual_catalog, kbart_columns, kbart_line, kbart_of, vendor_catalog }
 
 with scenarios
 
@@ -193,6 +193,26 @@ test "--check refuses a file outside the folder, even if it's there" {
     write_file("v.txt", from_2025)
     ended = run_command(check)
     expect ended.exit_code == 2 and ended.stdout == "" and ended.stderr.contains("plain name")
+  })
+}
+
+test "a row's title_url is passed on if it's a link, and the row is used either way" {
+  link = "HTTPS://v.example/j?id=1&t=%C3%A9"
+  (column, cell, is_link) = each(
+    ("|title_url", "|  HTTPS://v.example/j?id=1&t=%C3%A9 ", true),
+    ("|title_url", "|n/a", false),
+    ("|title_url", "|javascript:alert(1)", false),
+    ("|title_url", "", false),
+    ("", "", false),
+  )
+  url = if is_link { `,"url":"` + link + `"` } else { "" }
+  request = `{"institution":"Northfield","citations":[{"journal":"Pond Life","date":2025}]}`
+  with_vendor([], () => {
+    file = kbart_of([kbart_line() + cell], kbart_columns + column)
+    reload_config([("kbart/v.txt", file.bytes)])
+    expect send("page", request)
+      == `{"answers":[{"status":"available","source":"Vendor"` + url + "}]}"
+    expect run_command(check) == scenarios.CommandResult { stdout: "v.txt: 1 used, 0 skipped\n" }
   })
 }
 

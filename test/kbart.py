@@ -27,6 +27,10 @@ def write_quarterlies():
     write_catalog(journals, [{"name": "Vendor", "kbart": "v.txt"}])
 
 
+def link(journal, year):
+    return f"https://v.example/{journal}/{year}/".ljust(100, "x")
+
+
 def write_rows(first_year):
     """Each row covers a year. Half of them are for journals that aren't listed."""
     with open("new.txt", "w") as file:
@@ -34,7 +38,7 @@ def write_rows(first_year):
         for n in range(2 * JOURNALS):
             for year in range(first_year, first_year + 10):
                 ends = [f"{year}-01-01", year - 1989, 1, f"{year}-10-01", "", ""]
-                print(f"Journal {n}", "", "", *ends, "R900Y;P1Y", "fulltext", "x" * 100, sep="\t", file=file)
+                print(f"Journal {n}", "", "", *ends, "R900Y;P1Y", "fulltext", link(n, year), sep="\t", file=file)
     os.rename("new.txt", "kbart/v.txt")
 
 
@@ -55,6 +59,8 @@ def server_takes_up_a_replaced_file():
     with running_server(arguments=["--kbart", "kbart"], stderr=subprocess.PIPE) as server:
         assert next_line(server.stderr, 10) == f"loaded {COUNTS}\n"
         assert statuses() == ["available"] * 2
+        answers = receive(send([{"journal": f"Journal {JOURNALS - 1}", "date": 1995}]))["answers"]
+        assert answers[0]["url"] == link(JOURNALS - 1, 1995), answers
         write_rows(2000)
         deadline = time.monotonic() + 90
         while (seen := statuses()) != ["not_held"] * 2:
