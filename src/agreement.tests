@@ -8,7 +8,7 @@ import ./draw
 import ./kbart
 import ./model { IssnField, Library, Outcome, Reference, Serial, Vendor, World }
 import ./protocol
-import ./samples { kbart_of }
+import ./samples { kbart_columns, kbart_of }
 
 // The file is on both sides so that a failure shows it.
 fn expect_accepted(world: World, is_sound: Bool) {
@@ -94,11 +94,44 @@ test "whole requests get the model's answers, in order" (seed: u64) { _ = compar
 test "the drawn requests reach every kind of answer" {
   var kinds = Set<Text>()
   for seed in 0..50 {
-    for outcome in compare_lookups(u64(seed)) { kinds.add(outcome.detail else outcome.status) }
+    for outcome in compare_lookups(u64(seed)) {
+      kinds.add(if outcome.url is none { outcome.detail else outcome.status } else { "linked" })
+    }
   }
 
   expect kinds.keys().sorted().join(" ")
-    == "available date embargoed issn issue not_held unknown_issue unknown_journal volume"
+    == "available date embargoed issn issue linked not_held unknown_issue unknown_journal volume"
+}
+
+fn remove_links(edit vendors: List<Vendor>) {
+  for edit vendor in vendors {
+    for edit deal in vendor.deals { deal.url = none }
+  }
+}
+
+test "links of any length change nothing else in a reply" (seed: u64) {
+  var rng = random.new(seed), linked = draw.world(edit rng), bare = copy linked
+  longest = draw.one_of(edit rng, [100, 10_000, 100_000])
+  for edit vendor in linked.vendors {
+    for edit deal in vendor.deals {
+      if edit deal.url is some(url) { url.add("a".repeat(rng.below(longest))) }
+    }
+  }
+
+  remove_links(edit bare.vendors)
+  remove_links(edit bare.libraries[0].vendors)
+
+  var citations = List<Reference>()
+  for _ in 0..50 {
+    citations.push(draw.reference(edit rng, draw.one_of(edit rng, bare.serials)))
+  }
+
+  request = bare.libraries[0].request(citations).pad_end(65_507)
+  today = draw.today(edit rng)
+  reply = try protocol.respond(catalog_file.parse(linked.file()), request, today)
+  expect reply.size <= 65_507
+  expect json.decode<Answers>(reply).answers.map(outcome => Outcome { ..outcome, url: none })
+    == ask(bare, catalog_file.parse(bare.file()), bare.libraries[0], citations, today)
 }
 
 test "a reader who gives each detail that's asked for gets an answer" (seed: u64) {
@@ -158,7 +191,7 @@ test "each KBART row is reported, or is just the holding that the model writes f
   contents =
     World { ..by_hand, vendors: [own] }.file().replace(`"holdings"`, `"kbart":"v.txt","holdings"`)
   var files = Map<Text, List<u8>>()
-  files["v.txt"] = kbart_of(rows).into_bytes()
+  files["v.txt"] = kbart_of(rows, "{kbart_columns}|title_url").into_bytes()
   loaded = kbart.load(contents, files)
 
   expect (loaded.reports[0].skipped.map(row => row.line), rows) == (skipped, rows)

@@ -187,6 +187,17 @@ fn p_wall(edit rng: Rng) -> Wall? {
   }
 }
 
+// It's sometimes not a link, or only one when it's trimmed.
+fn url(edit rng: Rng) -> Text? {
+  start = match rng.below(10) {
+    0..=2 => return none
+    3 => one_of(edit rng, ["", "ftp://", "http:/", "see http://", " http://"])
+    else => one_of(edit rng, ["http://", "https://", "HTTPS://"])
+  }
+
+  "{start}v.example/{rng.below(1000)}{one_of(edit rng, ["", "", " ", `?É="%41"`])}"
+}
+
 // Returns a holding that may be unsound.
 pub fn any_deal(edit rng: Rng, serial: Size, journal: Str, run: [Cover]) -> Deal {
   var missing = List<Cover>(), gaps = List<Stretch>()
@@ -196,7 +207,16 @@ pub fn any_deal(edit rng: Rng, serial: Size, journal: Str, run: [Cover]) -> Deal
   }
 
   range = Stretch { from: end(edit rng, run), to: end(edit rng, run) }
-  Deal { serial, journal, range, missing, gaps, r_wall: r_wall(edit rng), p_wall: p_wall(edit rng) }
+  Deal {
+    serial,
+    journal,
+    range,
+    missing,
+    gaps,
+    r_wall: r_wall(edit rng),
+    p_wall: p_wall(edit rng),
+    url: url(edit rng),
+  }
 }
 
 fn sound_deal(edit rng: Rng, serials: [Serial]) -> Deal {

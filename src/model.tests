@@ -71,6 +71,12 @@ pub data Deal {
   gaps: List<Stretch>,
   r_wall: Wall?,
   p_wall: Wall?,
+  url: Text?,
+}
+
+fn is_link(text: Str) -> Bool {
+  (scheme, rest) = text.cut_text("://")
+  rest is not none and ["http", "https"].has(scheme.lower_ascii())
 }
 
 fn Cover.names_issues(self) -> Bool { @volume is not none or @issue is not none }
@@ -132,6 +138,7 @@ fn Stretch.is_sound(self, run: [Cover]) -> Bool {
 pub fn Deal.is_sound(self, run: [Cover]) -> Bool {
   @range.is_sound(run)
     and @r_wall?.length != 0
+    and not (@url is some(text) and not is_link(text))
     and @lost().all(gap => gap.is_sound(run) and any at in 0..run.size { gap.touches(run, at) })
 }
 
@@ -141,7 +148,7 @@ pub data Library { name: Text, vendors: List<Vendor> }  // The most preferred co
 
 pub data World { serials: List<Serial>, vendors: List<Vendor> = [], libraries: List<Library> = [] }
 
-// A row of a KBART file. Of `deal`, it has only the range and the walls.
+// A row of a KBART file. Of `deal`, it has only the range, the walls and the url.
 pub data Listing { title: Text, identifiers: List<Text>, depth: Text, deal: Deal }
 
 // Returns the holding that a row stands for, or none if it's skipped.
@@ -160,7 +167,9 @@ pub fn World.deal_for(self, vendor: Vendor, row: Listing) -> Deal? {
   Serial { issn, run, .. } = @serials[serial]
   Stretch { from, to } = row.deal.range
   range = Stretch { from: from.as_end(run), to: to.issue_of_day(run) else to.as_end(run) }
-  deal = Deal { ..row.deal, serial, journal: issn, range, missing: [], gaps: [] }
+  cell = row.deal.url?.trim() else ""
+  url: Text? = if is_link(cell) { cell } else { none }
+  deal = Deal { ..row.deal, serial, journal: issn, range, missing: [], gaps: [], url }
   if deal.is_sound(run) { deal } else { none }
 }
 
@@ -248,6 +257,7 @@ fn World.serials_meant(self, cited: Reference) -> List<Size> {
 pub data Outcome is Json {
   status: Text,
   source: Text? = none,
+  url: Text? = none,
   available_on: Date? = none,
   detail: Text? = none,
 }
@@ -270,6 +280,15 @@ pub fn World.right_answers(self, library: Library, cited: Reference, today: Date
     possible.map(at => deals.filter_map(deal => deal.window(run, at)))
   })
 
+  if first_to_cover(windows, today) is some(rank) {
+    Vendor { name, deals } = library.vendors[rank]
+    urls = deals
+      .filter(deal => deal.serial == serial)
+      .filter(deal => possible.all(at => deal.window(run, at)?.has(today) == true))
+      .filter_map(deal => deal.url)
+    return [Outcome { status: "available", source: name, url: urls.first() }]
+  }
+
   if settle(library, windows, today) is some(outcome) { return [outcome] }
   fair = questions.filter(question => is_fair(question, possible.map(at => run[at])))
   fair.map(question => asking(question))
@@ -284,12 +303,8 @@ fn positions<T>(items: [T], is_wanted: fn(T) -> Bool) -> List<Size> {
   found
 }
 
-// Returns none if it matters which issue is meant.
+// Answers a citation that isn't available, or returns none if it matters which issue is meant.
 fn settle(library: Library, windows: [List<List<Window>>], today: Date) -> Outcome? {
-  if first_to_cover(windows, today) is some(rank) {
-    return Outcome { status: "available", source: library.vendors[rank].name }
-  }
-
   // These are the days on which something opens, with today for what's open already.
   days = windows
     .flat_map(vendor => vendor.flat_map(issue => issue))
@@ -353,6 +368,7 @@ fn Deal.written(self) -> Text {
   if @range.from != Cover {} { members.push(member("from", @range.from.written())) }
   if @range.to != Cover {} { members.push(member("to", @range.to.written())) }
   if @embargo() != "" { members.push(member("embargo", json.quote(@embargo()))) }
+  if @url is some(text) { members.push(member("url", json.quote(text))) }
   object(members)
 }
 
@@ -360,10 +376,11 @@ fn Cover.cells(self) -> Text {
   "{@date?.text else ""}|{@volume?.text else ""}|{@issue?.text else ""}"
 }
 
-// Its cells have bars between them.
+// Its cells have bars between them. With no url, it stops short of that last column.
 pub fn Listing.written(self) -> Text {
   ends = "{@deal.range.from.cells()}|{@deal.range.to.cells()}"
-  "{@title}|{@identifiers.join("|")}|{ends}|{@deal.embargo()}|{@depth}"
+  url = @deal.url.map(text => "|{text}") else ""
+  "{@title}|{@identifiers.join("|")}|{ends}|{@deal.embargo()}|{@depth}{url}"
 }
 
 fn Serial.written(self) -> Text {
