@@ -28,6 +28,11 @@ pub proof fn empty_embargo_changes_nothing(held: Holding, issue: Issue, day: Dat
       and if held.embargo?.closing is some(wall) { wall.spans(issue.date.first, day) })
 }
 
+// Nor does a link, since it plays no part in `serves`.
+pub proof fn link_changes_nothing(held: Holding, url: Link?, issue: Issue, day: Date) {
+  claim held.serves(issue, day) == Holding { ..held, url }.serves(issue, day)
+}
+
 // An opening is the first day of access from a given day on, or none if that never comes.
 pub fn has_come(opening: Date?, day: Date) -> Bool { opening is some(first) and first <= day }
 
@@ -115,8 +120,26 @@ pub fn Offer.opening_of_all(self, candidates: [Issue], from: Date) -> Date? {
   }
 }
 
+pub spec fn Holding.links_to_all(self, candidates: [Issue], day: Date) -> Bool {
+  @url is not none and every issue in candidates { @serves(issue, day) }
+}
+
+pub spec fn Offer.is_link_for(self, url: Link?, candidates: [Issue], day: Date) -> Bool {
+  if url is none {
+    return every held in @holdings { not held.links_to_all(candidates, day) }
+  }
+
+  any at, held in @holdings {
+    held.url == url
+      and held.links_to_all(candidates, day)
+      and every earlier in 0..at { not @holdings[earlier].links_to_all(candidates, day) }
+  }
+}
+
 // Holdings that only cover the issues together give no link, since either might be the wrong one.
 pub fn Offer.link_for(self, candidates: [Issue], day: Date) -> Link? {
+  claim @is_link_for(result, candidates, day)
+
   @holdings.first_where(held => {
     held.url is not none and candidates.all(issue => held.opening(issue, day) == day)
   })?.url

@@ -2,6 +2,12 @@
 
 // Only its scheme is checked. It may be of any length, so answers share its text.
 pub type Link { written: Frozen<Text> }
+  claim has_scheme(@written.value)
+
+fn has_scheme(text: Str) -> Bool {
+  start = text.first_bytes(8).lower_ascii()
+  start.starts_with("http://") or start.starts_with("https://")
+}
 
 pub fn Link.size(self) -> Size { @written.value.size }
 
@@ -13,11 +19,6 @@ pub Link is FromText {
   misfit = "must be a link that begins with http:// or https://"
 
   fn read(text: Str) -> Link? {
-    start = text.first_bytes(8).lower_ascii()
-    if start.starts_with("http://") or start.starts_with("https://") {
-      Link { written: Frozen.of(copy text) }
-    } else {
-      none
-    }
+    if has_scheme(text) { Link { written: Frozen.of(copy text) } } else { none }
   }
 }

@@ -5,7 +5,7 @@ import time { Date }
 import ./access
 import ./catalog { Catalog, Institution, JournalId, SourceId }
 import ./detail { Detail }
-import ./holding { Offer }
+import ./holding { Holding, Offer }
 import ./issues { Details, Issue }
 import ./journal { Journal }
 import ./link { Link }
@@ -106,7 +106,11 @@ fn answer_in(
   }
 
   match access.decide(offers, candidates, today) {
-    :available(rank) => :available(offers[rank].source, offers[rank].link_for(candidates, today))
+    :available(rank) => {
+      url = offers[rank].link_for(candidates, today)
+      proof link_is_the_sources(inquiry, offers, rank, candidates, url, today)
+      :available(offers[rank].source, url)
+    }
     :embargoed(rank, until) => :embargoed(offers[rank].source, until)
     :not_held => :not_held
     :undecided => {
@@ -129,7 +133,7 @@ spec fn Inquiry.is_answered(self, given: Answer, today: Date) -> Bool {
 
   // One source is enough, whatever the institution's others lack or withhold.
   if @is_covered(today) {
-    return given is :available(source, _) and @prefers(source, today)
+    return given is :available(source, url) and @prefers(source, today) and @is_link(url, today)
   }
 
   // Nobody waits for what they might read today, or for a day longer than they have to.
@@ -182,6 +186,36 @@ spec fn Inquiry.prefers(self, name: Str, day: Date) -> Bool {
       and source.name == name
       and @covers(id, day)
       and every better in 0..rank { not @covers(@asker.sources[better], day) }
+  }
+}
+
+// This is the link that the same source gives, or none if it gives none.
+spec fn Inquiry.is_link(self, url: Link?, day: Date) -> Bool {
+  any rank, id in @asker.sources {
+    @known.sources.get(id) is some(source)
+      and source.holdings.get(@journal) is some(holdings)
+      and @is_first_link(url, holdings, day)
+      and @covers(id, day)
+      and every better in 0..rank { not @covers(@asker.sources[better], day) }
+  }
+}
+
+spec fn Inquiry.is_first_link(self, url: Link?, holdings: [Holding], day: Date) -> Bool {
+  if url is none {
+    return every held in holdings { not @can_follow(held, day) }
+  }
+
+  any at, held in holdings {
+    held.url == url
+      and @can_follow(held, day)
+      and every earlier in 0..at { not @can_follow(holdings[earlier], day) }
+  }
+}
+
+// It has a link, and by itself serves every issue that the citation could mean.
+spec fn Inquiry.can_follow(self, held: Holding, day: Date) -> Bool {
+  held.url is not none and every issue in @run() {
+    if @details.could_mean(issue) { held.serves(issue, day) }
   }
 }
 

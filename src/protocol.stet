@@ -62,17 +62,18 @@ data AnswerJson {
 pub fn respond(known: Catalog, datagram: [u8], today: Date) -> Text? {
   claim if result is some(sent) { sent.size <= 3 * datagram.size }
 
-  // What's sent reads back as the whole reply, or else asks for enough padding to get it.
+  // What's sent is the reply as it's fitted to a datagram, or else asks for enough padding to get
+  // it.
   claim if full_reply(known, datagram, today) is some(whole) {
-    if json.encode(whole).size <= 3 * datagram.size {
-      result is some(sent) and json.try_decode<Reply>(sent) == whole
+    if whole.encode_to_fit().size <= 3 * datagram.size {
+      result == whole.encode_to_fit()
     } else if result is some(sent) {
       json.try_decode<Reply>(sent) is some(short)
         and short.id == whole.id
         and short.answers is none
         and short.error == :needs_padding
         and short.pad_to is some(padded)
-        and json.encode(whole).size <= 3 * padded
+        and whole.encode_to_fit().size <= 3 * padded
     }
   } else {
     result is none
@@ -90,11 +91,23 @@ pub fn respond(known: Catalog, datagram: [u8], today: Date) -> Text? {
 
 // A reply that's too long can't be sent at all, so it gives up links to keep its answers.
 fn Reply.encode_to_fit(self) -> Text {
+  claim if @link_bytes() <= 65_507 and json.encode(self).size <= 65_507 {
+    result == json.encode(self) and json.try_decode<Reply>(result) == self
+  }
+
+  // Links never keep a reply from being sent, and nothing else is lost to make room.
+  claim json.try_decode<Reply>(result) is some(sent)
+    and sent.lacks_only_links_of(self)
+    and if result.size > 65_507 and sent.answers is some(kept) { have_no_links(kept) }
+
   if @as_datagram() is some(whole) { return whole }
   answers = @answers else return json.encode(self)
 
   var kept = answers.map(answer => answer.without_link())
   for at, answer in answers {
+    invariant lack_only_links(kept, answers)
+    invariant have_no_links(kept) or json.encode(Reply { ..self, answers: kept }).size <= 65_507
+
     kept[at] = answer
     if Reply { ..self, answers: copy kept }.as_datagram() is none {
       kept[at] = answer.without_link()
@@ -104,17 +117,35 @@ fn Reply.encode_to_fit(self) -> Text {
   json.encode(Reply { ..self, answers: kept })
 }
 
+spec fn Reply.lacks_only_links_of(self, whole: Reply) -> Bool {
+  full = whole.answers else return self == whole
+  @answers is some(kept)
+    and self == Reply { ..whole, answers: kept }
+    and lack_only_links(kept, full)
+}
+
+spec fn lack_only_links(kept: [AnswerJson], full: [AnswerJson]) -> Bool {
+  kept.size == full.size and every at, answer in full {
+    kept[at] == answer or kept[at] == AnswerJson { ..answer, url: none }
+  }
+}
+
+spec fn have_no_links(answers: [AnswerJson]) -> Bool {
+  every answer in answers { answer.url is none }
+}
+
 // Returns its JSON, or none if that's too long. Links that can't fit aren't even encoded.
 fn Reply.as_datagram(self) -> Text? {
-  if @answers is some(answers) and answers.sum(answer => answer.link_size()) > max_reply_size {
-    return none
-  }
-
+  if @link_bytes() > max_reply_size { return none }
   text = json.encode(self)
   if text.size <= max_reply_size { text } else { none }
 }
 
-fn AnswerJson.link_size(self) -> Int { @url?.size() else 0 }
+fn Reply.link_bytes(self) -> Int {
+  answers = @answers else return 0
+  answers.sum(answer => answer.url?.size() else 0)
+}
+
 fn AnswerJson.without_link(self) -> AnswerJson { AnswerJson { ..self, url: none } }
 
 // Returns whether a request's citations could mean so many issues that it may be slow to answer.

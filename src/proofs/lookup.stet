@@ -25,7 +25,17 @@ proof fn offers_stand_for_sources(
     }
   }
 
-  prove every id in inquiry.asker.sources {
+  offers_cover_as_sources_do(inquiry, offers, candidates, day)
+}
+
+proof fn offers_cover_as_sources_do(
+  inquiry: Inquiry,
+  offers: [Offer],
+  candidates: [Issue],
+  day: Date,
+) {
+  require inquiry.has_gathered(offers, candidates)
+  claim every id in inquiry.asker.sources {
     (every offer in offers {
       if inquiry.known.is_offer_of(id, inquiry.journal, offer) {
         offer.serves_all(candidates, day) == inquiry.covers(id, day)
@@ -35,6 +45,28 @@ proof fn offers_stand_for_sources(
         inquiry.known.sources.get(id) is some(source) and source.holdings.has(inquiry.journal)
       })
   }
+}
+
+proof fn link_is_the_sources(
+  inquiry: Inquiry,
+  offers: [Offer],
+  rank: Size,
+  candidates: [Issue],
+  url: Link?,
+  day: Date,
+) {
+  require inquiry.has_gathered(offers, candidates)
+  require access.is_preferred(offers, rank, candidates, day)
+  require offers[rank].is_link_for(url, candidates, day)
+  claim inquiry.is_link(url, day)
+
+  prove every held in offers[rank].holdings {
+    inquiry.can_follow(held, day) == held.links_to_all(candidates, day)
+  }
+
+  prove inquiry.is_first_link(url, offers[rank].holdings, day)
+
+  offers_cover_as_sources_do(inquiry, offers, candidates, day)
 }
 
 // Otherwise each detail would stump the reader of some issue, and those issues would be a dead end.
