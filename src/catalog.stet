@@ -54,6 +54,10 @@ pub spec fn Source.serves(self, journal: JournalId, issue: Issue, day: Date) -> 
   @holdings.get(journal) is some(held) and any holding in held { holding.serves(issue, day) }
 }
 
+pub spec fn Source.holdings_of(self, journal: JournalId) -> [Holding] {
+  @holdings.get(journal) else []
+}
+
 pub fn Source.offer(self, journal: JournalId) -> Offer? {
   Offer { source: @name, holdings: try @holdings.get(journal) }
 }

@@ -220,6 +220,10 @@ fn read_source(built: Catalog, entry: SourceEntry, source_place: Str) -> Source 
       and is_read_from(result, entry.own_holdings(), built.journals_by_name, built.journals)
   }
 
+  claim if succeeds {
+    has_in_order(result, entry.own_holdings(), built.journals_by_name, built.journals)
+  }
+
   if entry.holdings is none and entry.kbart is none {
     fail Mistake { place: "{source_place}.holdings", reason: "is needed" }
   }
@@ -229,6 +233,13 @@ fn read_source(built: Catalog, entry: SourceEntry, source_place: Str) -> Source 
     invariant source.name == entry.name
       and source.kbart == entry.kbart
       and is_read_from(source, entry.own_holdings()[..at], built.journals_by_name, built.journals)
+
+    invariant has_in_order(
+      source,
+      entry.own_holdings()[..at],
+      built.journals_by_name,
+      built.journals,
+    )
 
     place = "{source_place}.holdings[{at}]"
     journal = match built.journals_named(held.journal) {
@@ -245,6 +256,7 @@ fn read_source(built: Catalog, entry: SourceEntry, source_place: Str) -> Source 
 }
 
 fn read_holding(entry: HoldingEntry, run: [Issue], place: Str) -> Holding {
+  claim if succeeds { result.url == entry.url }
   claim if succeeds {
     every issue: Issue {
       every day: Date { result.serves(issue, day) == entry.grants(run, issue, day) }

@@ -64,6 +64,7 @@ spec fn are_sources_of(
     sources[id].name == entry.name
       and sources[id].kbart == entry.kbart
       and is_read_from(sources[id], entry.own_holdings(), by_name, journals)
+      and has_in_order(sources[id], entry.own_holdings(), by_name, journals)
   }
 }
 
@@ -127,6 +128,32 @@ spec fn is_read_from(
         source.serves(id, issue, day) == any held in entries {
           names_only(by_name, held.journal, id) and held.grants(journals[id].issues, issue, day)
         }
+      }
+    }
+  }
+}
+
+// Each entry is one holding, with its own link and access, and a journal's keep their order.
+spec fn has_in_order(
+  source: Source,
+  entries: [HoldingEntry],
+  by_name: Map<Text, List<JournalId>>,
+  journals: [Journal],
+) -> Bool {
+  every id in 0..journals.size {
+    are_holdings_of(
+      source.holdings_of(id),
+      entries.filter(held => names_only(by_name, held.journal, id)),
+      journals[id].issues,
+    )
+  }
+}
+
+spec fn are_holdings_of(holdings: [Holding], entries: [HoldingEntry], run: [Issue]) -> Bool {
+  holdings.size == entries.size and every at, entry in entries {
+    holdings[at].url == entry.url and every issue: Issue {
+      every day: Date {
+        holdings[at].serves(issue, day) == entry.grants(run, issue, day)
       }
     }
   }

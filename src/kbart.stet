@@ -68,6 +68,7 @@ spec fn are_complete(
       files.get(file) is some(bytes)
         and kbart_file.split(bytes) returns sheet
         and has_rows(sources[id], known, own, sheet.header, sheet.rows)
+        and has_in_order(sources[id], known, own, sheet.header, sheet.rows)
     } else {
       identical(sources[id], own)
     }
@@ -96,6 +97,26 @@ spec fn has_rows(
   }
 }
 
+// Each used row stays one holding, and a journal's keep the file's order, which links go by.
+spec fn has_in_order(
+  source: Source,
+  known: Catalog,
+  own: Source,
+  header: Header,
+  rows: [Line],
+) -> Bool {
+  every id: JournalId {
+    source.holdings_of(id)
+      == own.holdings_of(id) + rows.filter_map(line => {
+        if read_line(known, own, header, line) returns (journal, held) and journal == id {
+          held
+        } else {
+          none
+        }
+      })
+  }
+}
+
 // Each row is counted once, and those that are reported are just those that are skipped.
 spec fn Report.accounts_for(
   self,
@@ -119,11 +140,13 @@ spec fn Report.accounts_for(
 // `own` has just the holdings that the catalog gives it.
 fn with_rows(known: Catalog, own: Source, file: FileName, sheet: Sheet) -> (Source, Report) {
   claim has_rows(result.0, known, own, sheet.header, sheet.rows)
+  claim has_in_order(result.0, known, own, sheet.header, sheet.rows)
   claim result.1.accounts_for(known, own, sheet.header, sheet.rows)
 
   var source = copy own, report = Report { file }
   for at, line in sheet.rows {
     invariant has_rows(source, known, own, sheet.header, sheet.rows[..at])
+    invariant has_in_order(source, known, own, sheet.header, sheet.rows[..at])
     invariant report.accounts_for(known, own, sheet.header, sheet.rows[..at])
 
     (journal, held) = read_line(known, own, sheet.header, line) catch e {

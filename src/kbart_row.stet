@@ -48,6 +48,7 @@ fn find_by_title(title: Str, known: Catalog) -> JournalId fails BadRow {
 }
 
 pub fn read_holding(row: Row, run: [Issue]) -> Holding fails BadRow {
+  claim if succeeds { result.url == as_entry(row, run).url }
   claim if succeeds {
     every issue: Issue {
       every day: Date {
