@@ -14,7 +14,7 @@ Then ask it, from bash:
 
 It replies:
 
-    {"id":"q1","answers":[{"status":"available","source":"Publisher Direct"},{"status":"needs_detail","detail":"issue"}]}
+    {"id":"q1","answers":[{"status":"available","source":"Publisher Direct","url":"https://pd.example/fe"},{"status":"needs_detail","detail":"issue"}]}
 
 There's no sign-in, encryption or quota for each sender, so listen only where your callers are.
 
@@ -36,18 +36,22 @@ The reply's `answers` are in the order of the citations.
 
 | `status` | Meaning | With |
 |-|-|-|
-| `available` | One source covers every issue that the citation could mean | `source`, the most preferred that does |
+| `available` | One source covers every issue that the citation could mean | `source`, the most preferred that does, and perhaps a `url` |
 | `embargoed` | None of those issues is open today, but one source will cover them all at once | `source` and `available_on`, the soonest |
 | `needs_detail` | It matters which issue or journal is meant | `detail`: `volume`, `issue`, `issn`, or `date`, which may mean a more exact one |
 | `not_held` | No source serves any of those issues, today or later | |
 | `unknown_journal`, `unknown_issue` | The catalog lists nothing that fits | |
 | `invalid` | The citation is malformed | `reason` |
 
+The `url` is the link of that source's first holding, in the catalog's order or its file's, that has one and by itself serves today every issue that the citation could mean. With no such holding, there's no `url`. Links play no part in which source is preferred. Only a link's beginning is checked, so escape it before you put it in a page.
+
+A reply can't be over 65,507 bytes, which 50 answers reach with links of about 1,250 bytes. Every answer is still sent, but each in turn keeps its link only if there's room. To get the others, ask about fewer citations at a time.
+
 To give an ISSN that's asked for, send it as `issn` beside the `journal`, or as the `journal` itself. An `issn` that's null or blank counts as left out.
 - If the catalog lists that ISSN, the citation means its journal. But if that journal has never had the title or ISSN in `journal`, the answer is `unknown_journal`.
 - Any other value, whether unlisted, malformed or not text, gives `unknown_journal` beside a shared title, and is otherwise ignored.
 
-A refused request gets an `error` in place of answers: `unknown_institution`, `too_many_citations`, `bad_request` with a `reason`, or `needs_padding`. That last keeps a forged request from flooding someone else. Add spaces until the request has `pad_to` bytes, and send it again. A datagram gets no reply unless it's a JSON object that has `citations`.
+A refused request gets an `error` in place of answers: `unknown_institution`, `too_many_citations`, `bad_request` with a `reason`, or `needs_padding`. That last keeps a forged request from flooding someone else, and a long link can bring it on for a single citation. Add spaces until the request has `pad_to` bytes, and send it again. A datagram gets no reply unless it's a JSON object that has `citations`.
 
 ## The catalog
 It's one JSON file, and demo/catalog.json shows every part but `kbart` and `R` walls.
@@ -56,6 +60,7 @@ It's one JSON file, and demo/catalog.json shows every part but `kbart` and `R` w
   - `from` and `to`, which are both included. Each has a `date`, `volume` or `issue`, as a citation does. An end that's left out is open.
   - `missing`, a list of such details, and `gaps`, a list of ranges with a `from` and a `to`.
   - `embargo`, as in KBART. `P1Y` withholds this calendar year, `P6M` this month and the five before it, and `P30D` today and the 29 days before it. `P0D`, `P0M` and `P0Y` are the same as no embargo. `R2Y` withholds all that's older than this calendar year and the last, and months and days count likewise. An `R` counts from an issue's first day, can't be of length zero, and may be followed by a `P`, as in `R10Y;P30D`.
+  - `url`, a link, which is text that begins with `http://` or `https://` in any case. It's passed on just as it's written. Any other `url` refuses the catalog.
 - **`institutions`** have a `name`, and `sources` with the most preferred first.
 
 The catalog's list of issues is the only truth. While it lags behind the publisher, a citation of a year can be called available though an unlisted issue isn't.
@@ -69,6 +74,8 @@ A source's `kbart` is the plain name of a vendor's file, in the folder that `--k
 
 The file is tab-separated UTF-8 with no quoting, and may have a byte order mark or CRLF. Cells are trimmed, and blank lines are ignored. Its first line names these columns, in any order or case, and others are ignored: `publication_title`, `print_identifier`, `online_identifier`, `date_first_issue_online`, `num_first_vol_online`, `num_first_issue_online`, `date_last_issue_online`, `num_last_vol_online`, `num_last_issue_online`, `embargo_info` and `coverage_depth`. The catalog is refused if there's no `--kbart`, or the file can't be read, or it lacks or repeats one of those columns.
 
+A file may also have a `title_url` column, which gives each row's link. If it has two, the first counts. A row that stops short of it, or whose cell isn't a link, is used without one.
+
 Each row is one holding, of the journal that lists either identifier as an ISSN. Only if both are blank does it go by the title. Its ends are a holding's `from` and `to`, with blank cells left out, except that:
 - Beside a volume or issue, a date stands for its whole year. If no listed issue then fits, the end is the date alone, as written, provided that's wholly before every listed issue or wholly after.
 - A last date that's a single day, with no volume or issue, means the issue whose date begins that day, if exactly one does.
@@ -77,7 +84,7 @@ A row is skipped, and the rest still load, if:
 - it finds no journal, or more than one;
 - its depth is neither blank nor `fulltext`, in any case;
 - the source's own `holdings` name its journal, which is how to correct a vendor;
-- it isn't UTF-8, has more cells than the first line, or stops short of a column above;
+- it isn't UTF-8, has more cells than the first line, or stops short of a required column;
 - it would be refused as a holding.
 
 The server logs just each file's counts at each load. To see what to correct:
@@ -92,11 +99,12 @@ That loads everything without listening, and exits with 0, or with 2 if the cata
 
 Every reload reads the files again, and renaming a new one over one of them starts a reload within about 7 s.
 
-With the large catalog above and a file of a million rows, half of them skipped, the server started in 9 s and held 0.7 GB, or 2.7 GB at the peak of a reload.
+With the large catalog above and a file of a million rows, half of them skipped and each with a link of 100 bytes, the server started in 11 s and held 0.8 GB, or 2.9 GB at the peak of a reload.
 
 ## What's proved, and what's only tested
 Proved of each citation that means one journal, against the catalog's issues and the institution's own sources:
 - It's available exactly when a single source serves, today, every issue that the citation could mean, whatever the others withhold. The most preferred such source is named.
+- Its link is that of the named source's first holding that has one and by itself serves all of those issues today. It has none if there's no such holding, or it isn't available.
 - It's embargoed exactly when none of those issues is open today, but a single source will serve them all on one later day. The date is the first such day, and the source is the most preferred that serves them all on it.
 - It's not held exactly when no source serves any of them today or later, and an unknown issue exactly when there are none.
 - Otherwise a date, volume or issue is asked for. Whichever issue is meant, its cover has that detail, and giving it rules out another issue. So a reader who copies each from the cover is asked for at most three, besides an ISSN.
@@ -104,7 +112,8 @@ Proved of each citation that means one journal, against the catalog's issues and
 Proved of what those answers rest on:
 - A citation could mean just the issues that share a day with its date, and a number or a name with its volume and issue, where it gives those. A falling pair has just its two numbers, and a citation of one could only mean the same pair.
 - A listed `issn` leaves just its own journal, if that has had the cited name, and any other rules out only a shared title. A citation that gives an `issn` is never asked for one.
-- A holding in the catalog serves an issue just if it has all of the issue in its range and none of it in a gap, the issue's date has begun, any `P` wall has passed it, and no `R` wall has. A `P` wall of length zero withholds nothing.
+- A holding in the catalog serves an issue just if it has all of the issue in its range and none of it in a gap, the issue's date has begun, any `P` wall has passed it, and no `R` wall has. A `P` wall of length zero withholds nothing. Its link plays no part, so a link changes no status, source or date. That it doesn't change which detail is asked for is only tested.
+- Each holding or used row is loaded with its own link, and a source's holdings of a journal keep their order.
 - A source serves just what its own holdings and its used KBART rows do, so a skipped row neither gives access nor takes it away.
 - A used row fits just one journal, and serves just what a holding in the catalog would with the same ends and embargo. Undoing the padding of those ends is only tested.
 - Once a file has been split into rows, each is either counted as used or listed as skipped, with its line. Printing and logging that report is only tested.
@@ -112,15 +121,16 @@ Proved of what those answers rest on:
 - A journal's issues are only accepted if they're oldest first, and have no dead end (NOTES.md).
 
 Proved of the reply:
-- An accepted request gets one answer for each citation, in order, and its own `id`. The JSON reads back as those answers, unless it asks for padding, and then `pad_to` is enough.
+- An accepted request gets one answer for each citation, in order, and its own `id`. The JSON reads back as those answers, but for any links that are left out, unless it asks for padding, and then `pad_to` is enough.
+- No reply that still has a link is too long for a datagram. That a link is left out only for lack of room is just tested.
 - The server sends at most one reply to a request, only to its sender, and with at most three times its bytes. It's worked out from one catalog, for today's date in UTC.
 
 The proofs start from decoded JSON and rows, and say nothing of a lookup that's dropped. So these are only tested:
-- Reading dates, numbers, pairs, ISSNs and embargoes from text, when an `issn` counts as left out, which spellings are the same name, and the names of the JSON's fields and statuses.
+- Reading dates, numbers, pairs, ISSNs, embargoes and links from text, when an `issn` counts as left out, which spellings are the same name, and the names of the JSON's fields and statuses.
 - The catalog's other checks, such as that a range's end is one place, and that a sound catalog passes them. One is that no two journals share an ISSN, which is why a citation with an ISSN as its `journal` isn't asked for one.
 - Reading a KBART file's lines, columns and cells, which rows are skipped and why, and that a sound row is used.
 - Which of several helpful details helps most.
-- That the server does reply, that the longest reply fits in a datagram, reloading, a SIGHUP during the first load, and how long a catalog takes to load.
+- That the server does reply, that the longest reply without links fits in a datagram, reloading, a SIGHUP during the first load, and how long a catalog takes to load.
 - That ordinary requests are answered during a flood of vague ones, which are dropped after 10 s. No test floods the server with ordinary requests.
 
 Whole requests, from the catalog's text to the reply's, are also compared with a separate model, on drawn catalogs with irregular issues and every kind of holding. So are drawn KBART rows.
