@@ -110,25 +110,26 @@ Proved of each citation that means one journal, against the catalog's issues and
 - Otherwise a date, volume or issue is asked for. Whichever issue is meant, its cover has that detail, and giving it rules out another issue. So a reader who copies each from the cover is asked for at most three, besides an ISSN.
 
 Proved of what those answers rest on:
-- A citation could mean just the issues that share a day with its date, and a number or a name with its volume and issue, where it gives those. A falling pair has just its two numbers, and a citation of one could only mean the same pair.
-- A listed `issn` leaves just its own journal, if that has had the cited name, and any other rules out only a shared title. A citation that gives an `issn` is never asked for one.
-- A holding in the catalog serves an issue just if it has all of the issue in its range and none of it in a gap, the issue's date has begun, any `P` wall has passed it, and no `R` wall has. A `P` wall of length zero withholds nothing. Its link plays no part, so a link changes no status, source or date. That it doesn't change which detail is asked for is only tested.
+- A citation could mean exactly the listed issues that fit every detail that it gives. A date fits if they have a day in common, and a volume or issue if they have a number in common or are the same name. An issue such as `"52/1"` has just those two numbers, and a citation of that pair finds only that pair.
+- An `issn` that the catalog lists picks its journal, if that journal has had the cited name, and otherwise finds none. Any other `issn` finds no journal beside a shared title, and is otherwise ignored. A citation that gives an `issn` is never asked for one.
+- A holding serves an issue exactly when all of the issue is in its range, none of it is missing or in a gap, its date has begun, and no embargo withholds it. `P0D`, `P0M` and `P0Y` withhold nothing.
+- Once a holding is loaded, its link changes no status, source or date. That it doesn't change which detail is asked for is only tested.
 - Each holding or used row is loaded with its own link, and a source's holdings of a journal keep their order.
 - A source serves just what its own holdings and its used KBART rows do, so a skipped row neither gives access nor takes it away.
-- A used row fits just one journal, and serves just what a holding in the catalog would with the same ends and embargo. Undoing the padding of those ends is only tested.
+- A used row fits just one journal, and serves just what a holding in the catalog would with the same ends and embargo. Working out those ends from the row's dates, volumes and issues is only tested, and they can reach beyond the dates that the row gives.
 - Once a file has been split into rows, each is either counted as used or listed as skipped, with its line. Printing and logging that report is only tested.
 - A loaded catalog has just the journals, issues, sources and institutions that the file lists, with each institution's sources in its order. A name finds just the journals that have had it, and an `issn` is taken as listed just if the file lists it.
-- A journal's issues are only accepted if they're oldest first, and have no dead end (NOTES.md).
+- A journal's issues are only accepted if they're oldest first, and the details on their covers can always tell them apart.
 
 Proved of the reply:
-- An accepted request gets one answer for each citation, in order, and its own `id`. The JSON reads back as those answers, but for any links that are left out, unless it asks for padding, and then `pad_to` is enough.
-- No reply that still has a link is too long for a datagram. That a link is left out only for lack of room is just tested.
+- The reply to an accepted request has its `id`, and one answer for each citation, in order. Or else it asks for padding, and `pad_to` is enough.
+- Those answers are the ones described above, except that links may be left out. Links never make a reply too long for a datagram. That each link is kept if there's room for it is only tested.
 - The server sends at most one reply to a request, only to its sender, and with at most three times its bytes. It's worked out from one catalog, for today's date in UTC.
 
-The proofs start from decoded JSON and rows, and say nothing of a lookup that's dropped. So these are only tested:
+The proofs start once the text has been read into dates, numbers, names and rows, so text that's misread can still give a wrong answer. For example, the issue `"3-4/2020"` is read as a name, so a citation of issue 3 overlooks it, and a KBART file whose lines end in a bare CR can load with no rows. REVIEWS.md has the details. Nor do the proofs cover a lookup that's dropped. So these are only tested:
 - Reading dates, numbers, pairs, ISSNs, embargoes and links from text, when an `issn` counts as left out, which spellings are the same name, and the names of the JSON's fields and statuses.
 - The catalog's other checks, such as that a range's end is one place, and that a sound catalog passes them. One is that no two journals share an ISSN, which is why a citation with an ISSN as its `journal` isn't asked for one.
-- Reading a KBART file's lines, columns and cells, which rows are skipped and why, and that a sound row is used.
+- Reading a KBART file's lines, columns and cells, which rows are skipped and why, and that a sound row is used, with or without a link.
 - Which of several helpful details helps most.
 - That the server does reply, that the longest reply without links fits in a datagram, reloading, a SIGHUP during the first load, and how long a catalog takes to load.
 - That ordinary requests are answered during a flood of vague ones, which are dropped after 10 s. No test floods the server with ordinary requests.
