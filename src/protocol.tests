@@ -256,6 +256,42 @@ test "an issue that's written with its year is just its number" {
   expect answer_from(quarterly, `"issue":77`) == unknown_issue
 }
 
+fn cover(date: Str, field: Str, label: Str) -> Text {
+  `{"date":` + "{json.quote(date)},{json.quote(field)}:{json.quote(label)}}"
+}
+
+test "a double issue isn't overlooked, whatever joins its numbers, and with or without its year" {
+  double = each("3-4/2020", "3/4/2020", "3 & 4", "3+4", "3 AND 4", "3—4", "3&4/2020")
+  covers = List.filled_by(4, at => cover("2019", "issue", "{at + 1}/2019"))
+    + ["1/2020", "2/2020", double].map(issue => cover("2020", "issue", issue))
+  to_2019 = catalog_of("J", covers, [`"to":{"date":2019}`])
+  expect answer_from(to_2019, each(`"issue":3`, `"date":"2019/2020","issue":4`)) == needs("date")
+
+  cited = `"date":2020,"issue":` + each("3", `"3-4"`, `"3-4/2020"`)
+  expect answer_from(to_2019, cited) == not_held
+  expect answer_from(catalog_of("J", covers, []), cited) == available
+}
+
+test "a triple issue and a falling pair with its year are read, but numbers that skip are a name" {
+  covers = [
+    ("2020-01", "1"),
+    ("2020-04", "2/3/4"),
+    ("2020-07", "5 & 7"),
+    ("2020-12", "52/1/2021"),
+  ].map(((date, issue)) => cover(date, "issue", issue))
+  file = catalog_of("J", covers, [`"to":{"date":"2020-07"}`])
+  expect answer_from(file, each(`"issue":3`, `"issue":"5 & 7"`)) == available
+  expect answer_from(file, each(`"issue":5`, `"issue":6`)) == unknown_issue
+  expect answer_from(file, each(`"issue":52`, `"issue":"52/1"`)) == not_held
+}
+
+test "a double volume is read as a double issue is, but not with a year after it" {
+  file =
+    catalog_of("J", [cover("2019", "volume", "1 & 2"), cover("2020", "volume", "3-4/2020")], [])
+  expect answer_from(file, each(`"volume":2`, `"volume":"3-4/2020"`)) == available
+  expect answer_from(file, `"volume":3`) == unknown_issue
+}
+
 test "an issn beside a shared title says which journal is meant" {
   (issn, answer) = each(
     (`"11111119"`, not_held),
