@@ -44,23 +44,33 @@ fn stamp(edit rng: Rng, month: Int) -> Stamp {
   }
 }
 
-// Usually returns this number, but may double it, or return a name or nothing.
+const pair_joiners: List<Text> = ["/", " / ", "-", "–", "—", "\u{2011}"]
+const count_joiners: List<Text> = pair_joiners + ["&", " & ", "+", " and ", "AND"]
+
+// Returns a double or a triple that begins with this number.
+fn counting_up(edit rng: Rng, first: Int) -> Tag {
+  parts = List.filled_by(one_of(edit rng, [2, 2, 3]), at => "{first + at}")
+  var text = "{first}"
+  for part in parts[1..] { text.add(one_of(edit rng, count_joiners) + part) }
+  Tag { text, parts }
+}
+
+fn named(text: Str) -> Tag {
+  Tag { text, parts: [text.lower_ascii().replace("—", "-").replace("\u{2011}", "-")] }
+}
+
+// Usually returns this number, but may count up from it, or return a name or nothing.
 fn tag(edit rng: Rng, number: Int) -> Tag? {
   match rng.below(10) {
     0 => none
-    1 | 2 => Tag {
-      text: "{number}{one_of(edit rng, ["-", "/"])}{number + 1}",
-      parts: ["{number}", "{number + 1}"],
-    }
-    3 => Tag { text: one_of(edit rng, ["Suppl", "SUPPL"]), parts: ["suppl"] }
-    4 => Tag { text: "Index {number}", parts: ["index {number}"] }
+    1 | 2 => counting_up(edit rng, number)
+    3 => named(one_of(edit rng, ["Suppl", "SUPPL"]))
+    4 => named(one_of(edit rng, ["Index {number}", "{number} & {number + 2}"]))
     else => Tag { text: numeral(edit rng, number), parts: ["{number}"] }
   }
 }
 
-fn joined(edit rng: Rng, parts: [Text]) -> Text {
-  parts.join(one_of(edit rng, ["/", "-", "–", " / "]))
-}
+fn joined(edit rng: Rng, parts: [Text]) -> Text { parts.join(one_of(edit rng, pair_joiners)) }
 
 fn falling_numbers(edit rng: Rng, number: Int) -> List<Text> {
   first = number + rng.between(1, 2)
@@ -68,6 +78,10 @@ fn falling_numbers(edit rng: Rng, number: Int) -> List<Text> {
 }
 
 fn year(edit rng: Rng) -> Int { one_of(edit rng, [1500, 2020, 2021, 2999]) }
+
+fn with_year(edit rng: Rng, bare: Tag) -> Tag {
+  Tag { ..bare, text: "{bare.text}{one_of(edit rng, ["/", " / "])}{year(edit rng)}" }
+}
 
 // Returns a range. Its parts stop at 11, since no higher number is drawn by itself.
 fn up_to_year(edit rng: Rng, first: Int, separator: Str) -> Tag {
@@ -79,11 +93,9 @@ fn up_to_year(edit rng: Rng, first: Int, separator: Str) -> Tag {
 
 fn volume_tag(edit rng: Rng, number: Int) -> Tag? {
   match rng.below(16) {
-    0 => {
-      name = joined(edit rng, falling_numbers(edit rng, number))
-      Tag { text: name, parts: [name] }
-    }
+    0 => named(joined(edit rng, falling_numbers(edit rng, number)))
     1 => up_to_year(edit rng, number, "/")
+    2 => named(with_year(edit rng, counting_up(edit rng, number)).text)
     else => tag(edit rng, number)
   }
 }
@@ -92,13 +104,12 @@ fn issue_tag(edit rng: Rng, number: Int) -> Tag? {
   match rng.below(16) {
     0..=2 => {
       parts = falling_numbers(edit rng, number)
-      Tag { text: joined(edit rng, parts), parts, falls: true }
+      pair = Tag { text: joined(edit rng, parts), parts, falls: true }
+      if rng.below(3) == 0 { with_year(edit rng, pair) } else { pair }
     }
-    3 | 4 => Tag {
-      text: "{number}{one_of(edit rng, ["/", " / "])}{year(edit rng)}",
-      parts: ["{number}"],
-    }
-    5 => up_to_year(edit rng, number, one_of(edit rng, ["-", "–"]))
+    3 | 4 => with_year(edit rng, Tag { text: "{number}", parts: ["{number}"] })
+    5 => up_to_year(edit rng, number, one_of(edit rng, ["-", "–", "—"]))
+    6 => with_year(edit rng, counting_up(edit rng, number))
     else => tag(edit rng, number)
   }
 }

@@ -21,3 +21,24 @@ test "a range of numbers reads back from its text" (a: u32, b: u32) {
   label = Label.numbers(Numbers { first: min(a, b), last: max(a, b) })
   expect Label.read(label.text()) == label
 }
+
+test "an em dash or a non-breaking hyphen is a hyphen, even in a name" {
+  text = each("3-4", "3 - 7", "2-3-4", "2019-20", "Suppl-A")
+  expect Label.read(text.replace("-", each("—", "\u{2011}"))) == Label.read(text)
+}
+
+test "numbers that are neither a pair nor count up by one are a name" {
+  name = each("5 & 7", "4 & 3", "3+3", "1-3-5", "1-2-4", "1/3/2/4", "3-2-1", "1-3 and 4")
+  expect Label.read(name) == :named(name)
+}
+
+test "numbers that are joined in any other way are a name" {
+  name = each("3, 4", "3 4", "3 et 4", "3--4", "3 &/ 4", "3 and", "+3", "3-4-", "and", "3 a nd 4")
+  expect Label.read(name) == :named(name)
+}
+
+test "counting stops at the largest number" {
+  last = Int.max_value()
+  expect Label.read("{last - 1} & {last}") == :numbers(Numbers { first: last - 1, last })
+  expect Label.read("{last} & 0") == :named("{last} & 0")
+}
