@@ -18,6 +18,7 @@
 12. A used row gives just the access that its holding would give in the catalog.
 13. If I'm given a link, it belongs to a holding of the named source that lets me read today every issue that I could mean.
 14. A link never changes an answer's status, source, date or detail.
+15. An issue such as `"3 & 4"`, `"2/3/4"` or `"52/1/2021"` gets me the same answers as its plain range or pair.
 
 ## Other rules
 - There's no sign-in, so anyone who can reach the port may ask about any institution.
@@ -31,7 +32,8 @@
 - A citation whose details contradict each other is an unknown issue. We don't guess which one is wrong.
 - A date, volume or issue that's null counts as unknown, and one that's blank is invalid. So is a citation that repeats one of those, `journal` or `issn`.
 - A year, volume or issue is the same number with `.0` after it. A volume or issue with any other fraction, or with an exponent, is a name.
-- A pair of numbers is joined by a hyphen, a slash or an en dash, so `"3 & 4"` is a name. So is a volume whose numbers fall, such as `"2019/20"`.
+- A pair of numbers is joined by a hyphen, a slash or an en dash, so `"5 & 7/2020"` is a name, year and all. So is a volume whose numbers fall, such as `"2019/20"`.
+- An en dash joins numbers wherever a hyphen does, but in a name the two differ.
 - An issue that has no number never fits a citation that has one.
 - Where an issue's date is vague, doubt counts against access: a range has to contain all of it, a gap need only touch it, a `P` wall counts from its last day, and an `R` wall from its first.
 - An issue that's listed ahead of its date is reported as embargoed until that date begins, even if its source has no embargo.

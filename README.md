@@ -28,9 +28,13 @@ A citation has a `journal`, which is any title or ISSN that the journal has had.
 - `date`: `2026`, `"2026-03"`, `"2026-03-15"`, or a range such as `"2025-12/2026-02"`
 - `volume` and `issue`: a number, a range such as `"3-4"`, or a name such as `"Suppl 1"`
 
+In a volume or issue, an em dash or a non-breaking hyphen counts as a hyphen. Numbers that count up by one are a range if they're joined by hyphens, slashes, `&`, `+` or `and`, in any case or spacing. So `"3 & 4"` is `"3-4"`, and `"2/3/4"` is `"2-4"`.
+
 An issue whose two numbers fall, such as `"52/1"`, is found by either number, by a range that includes either, and by the same pair. A citation of such a pair finds only that pair, so `"10/1"` never means `"10/2"` or 10. A holding's ends, gaps and missing issues find issues in the same way.
 
-An issue such as `"3/2020"` is just issue 3, in a citation or in the catalog, and its year isn't taken as a date. That goes for any number below 1000, a slash, and a number from 1500 to 2999. Neither of these rules applies to a volume.
+An issue such as `"3/2020"` is just issue 3, and `"3-4/2020"` is just `"3-4"`. The year isn't taken as a date. That goes for a final slash and a year from 1500 to 2999, after any number, range or pair whose numbers are below 1000. Neither this rule nor the one for falling numbers applies to a volume.
+
+Citations, the catalog and KBART rows are all read in this way. Other spellings aren't understood: `"3, 4"` and `"5 & 7"` are names, and `"123-24"` has the numbers 123 and 24. A citation of issue 3, 5 or 124 overlooks such an issue, and may wrongly be called available, so write `"3-4"` or `"123-124"` in the catalog.
 
 The reply's `answers` are in the order of the citations.
 
@@ -126,7 +130,7 @@ Proved of the reply:
 - Those answers are the ones described above, except that links may be left out. Links never make a reply too long for a datagram. That each link is kept if there's room for it is only tested.
 - The server sends at most one reply to a request, only to its sender, and with at most three times its bytes. It's worked out from one catalog, for today's date in UTC.
 
-The proofs start once the text has been read into dates, numbers, names and rows, so text that's misread can still give a wrong answer. For example, the issue `"3-4/2020"` is read as a name, so a citation of issue 3 overlooks it, and a KBART file whose lines end in a bare CR can load with no rows. REVIEWS.md has the details. Nor do the proofs cover a lookup that's dropped. So these are only tested:
+The proofs start once the text has been read into dates, numbers, names and rows, so text that's misread can still give a wrong answer. For example, the issue `"3, 4"` is read as a name, so a citation of issue 3 overlooks it, and a KBART file whose lines end in a bare CR can load with no rows. REVIEWS.md has the details. Nor do the proofs cover a lookup that's dropped. So these are only tested:
 - Reading dates, numbers, pairs, ISSNs, embargoes and links from text, when an `issn` counts as left out, which spellings are the same name, and the names of the JSON's fields and statuses.
 - The catalog's other checks, such as that a range's end is one place, and that a sound catalog passes them. One is that no two journals share an ISSN, which is why a citation with an ISSN as its `journal` isn't asked for one.
 - Reading a KBART file's lines, columns and cells, which rows are skipped and why, and that a sound row is used, with or without a link.

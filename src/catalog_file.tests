@@ -58,6 +58,7 @@ test "an issue's own cover has to rule out every other issue" {
     `{"date":"2020","issue":"1-2"},{"date":"2020"}`,
     `{"date":"2020","issue":1},{"date":"2020","issue":"52/1"}`,
     `{"date":"2020","issue":"10/1"},{"date":"2020","issue":"10-1"}`,
+    `{"date":"2020","issue":3},{"date":"2020","issue":"3 & 4"}`,
   )
   expect mistake_in_issues(pair) == "journals[0].issues[1]: can't be told apart from issues[0]"
 }

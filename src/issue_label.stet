@@ -1,6 +1,6 @@
-// What an issue is called. It's read as a volume is, except for pairs such as 52/1 and 3/2020.
+// What an issue is called. It's read as a volume is, except for 52/1 and the year in 3-4/2020.
 import ./label { Label, Numbers }
-import ./names
+import ./numeral
 
 pub type IssueLabel = plain(Label) | falling(FallingPair)
 
@@ -54,19 +54,20 @@ pub IssueLabel is FromText {
   misfit = "must be a number, or text that isn't blank"
 
   fn read(text: Str) -> IssueLabel? {
-    plain = try Label.read(text)
-    if plain is :named(name) and label.read_ends(name) is some((first, second)) and first > second {
-      return :falling(FallingPair { first, second })
+    name = label.key(text)
+    numbers = numeral.without_zero_fraction(name)
+    match ends_before_year(numbers) else label.read_ends(numbers) {
+      some((first, second)) if first > second => :falling(FallingPair { first, second })
+      some((first, last)) => :plain(:numbers(Numbers { first, last }))
+      none => :plain(try Label.read(text))
     }
-
-    if plain is :numbers(Numbers { first, last }) and is_number_and_year(text, first, last) {
-      return :plain(:numbers(Numbers { first, last: first }))
-    }
-
-    :plain(plain)
   }
 }
 
-fn is_number_and_year(text: Str, first: Int, last: Int) -> Bool {
-  first < 1000 and 1500 <= last <= 2999 and names.text_key(text).has('/')
+// Reads the 3 of 3/2020, or the 3 and 4 of 3-4/2020.
+fn ends_before_year(text: Str) -> (Int, Int)? {
+  (numbers, suffix) = text.cut_last('/')
+  year = try (try suffix).trim().parse_digits(10)
+  (first, last) = try label.read_ends(numbers.trim())
+  if max(first, last) < 1000 and 1500 <= year <= 2999 { (first, last) } else { none }
 }

@@ -46,19 +46,44 @@ pub Label is FromText {
   misfit = "must be a number, or text that isn't blank"
 
   fn read(text: Str) -> Label? {
-    name = names.text_key(text)
+    name = key(text)
     if name.is_empty() { none } else { read_numbers(name) else :named(name) }
   }
 }
 
-fn read_numbers(text: Str) -> Label? {
-  (first, last) = try read_ends(text)
+// Returns the same text for labels that differ only in case, spacing or what stands for a hyphen.
+pub fn key(text: Str) -> Text {
+  names.text_key(text).replace("—", "-").replace("\u{2011}", "-")
+}
+
+fn read_numbers(name: Str) -> Label? {
+  (first, last) = try read_ends(numeral.without_zero_fraction(name))
   if first <= last { :numbers(Numbers { first, last }) } else { none }
 }
 
-// Returns two numbers in the order that they're written, or a single number twice.
+// Returns the first and last numbers, if a key is one number, any pair, or a count such as 2/3/4.
 pub fn read_ends(text: Str) -> (Int, Int)? {
-  hyphenated = numeral.without_zero_fraction(text).replace("/", "-").replace("–", "-")
-  (start, end) = hyphenated.cut('-')
-  (try start.trim().parse_digits(10), try (end else start).trim().parse_digits(10))
+  if text.parse_digits(10) is some(number) { return (number, number) }
+
+  hyphenated = text.replace("/", "-").replace("–", "-")
+  read_pair(hyphenated) else read_count(hyphenated)
 }
+
+fn read_pair(hyphenated: Str) -> (Int, Int)? {
+  (start, end) = hyphenated.cut('-')
+  (try read_number(start), try read_number(try end))
+}
+
+// Only numbers that count up by one may be joined in these other ways, since 5 & 7 leaves out 6.
+fn read_count(hyphenated: Str) -> (Int, Int)? {
+  joined = hyphenated.replace("and", "&")
+  parts = joined.split_in(ascii_set("-&+"))
+  first = try read_number(parts[0])
+  for at, written in parts {
+    if (try read_number(written)) - at != first { return none }
+  }
+
+  (first, try read_number(parts[parts.size - 1]))
+}
+
+fn read_number(text: Str) -> Int? { text.trim().parse_digits(10) }
