@@ -216,6 +216,27 @@ test "a row's title_url is passed on if it's a link, and the row is used either 
   })
 }
 
+test "a KBART file's lines may end in CR, LF or CRLF" {
+  lines: List<Text> = [
+    "{kbart_columns}|title_url|publisher_name",
+    "{kbart_line()}|https://v.example/pl|",
+    "",
+    "{kbart_line("|1111-1119|", depth: "abstracts")}||",
+  ]
+  endings = each(["\r"; 4], ["\n"; 4], ["\r\n"; 4], ["\r", "\n", "\r\n", "\r"])
+  file = List.filled_by(4, at => lines[at] + endings[at]).join("").replace("|", "\t")
+  request = `{"institution":"Northfield","citations":[{"journal":"Pond Life","date":2025}]}`
+  with_vendor([], () => {
+    reload_config([("kbart/v.txt", file.bytes)])
+    expect send("page", request)
+      == `{"answers":[{"status":"available","source":"Vendor","url":"https://v.example/pl"}]}`
+    expect run_command(check).stdout.lines() == [
+      `v.txt:4: coverage_depth is "abstracts", but must be fulltext or blank`,
+      "v.txt: 1 used, 1 skipped",
+    ]
+  })
+}
+
 test "--check names the holding whose url isn't a link" {
   url = each(`"www.v.example"`, `""`, "7")
   source = `{"name":"Vendor","holdings":[{"journal":"Pond Life","url":` + url + "}]}"
