@@ -191,7 +191,8 @@ test "each KBART row is reported, or is just the holding that the model writes f
   contents =
     World { ..by_hand, vendors: [own] }.file().replace(`"holdings"`, `"kbart":"v.txt","holdings"`)
   var files = Map<Text, List<u8>>()
-  files["v.txt"] = kbart_of(rows, "{kbart_columns}|title_url").into_bytes()
+  ending = draw.one_of(edit rng, ["\n", "\r\n", "\r"])
+  files["v.txt"] = kbart_of(rows, "{kbart_columns}|title_url").replace("\n", ending).into_bytes()
   loaded = kbart.load(contents, files)
 
   expect (loaded.reports[0].skipped.map(row => row.line), rows) == (skipped, rows)

@@ -50,6 +50,24 @@ test "blank lines are ignored, but counted" {
   expect split(file).rows.map(line => line.number) == [3, 7]
 }
 
+test "every line is a row with its own number, in any mix of line endings" (
+  contents: List<List<u8>>,
+  seed: u64,
+) {
+  lines = contents.map(bytes => bytes.filter(byte => byte is not '\r' | '\n'))
+  var rng = random.new(seed), file = concat([kbart_columns.replace("|", "\t"), "\tnotes"])
+  var rows = List<Line>()
+  for at, bytes in lines {
+    // An LF just after a CR would be part of the same ending.
+    endings: List<Str> = if file.last() == '\r' { ["\r", "\r\n"] } else { ["\r", "\r\n", "\n"] }
+    file.extend(concat([try rng.choice(endings), bytes]))
+    if not is_blank(bytes) { rows.push(Line { number: at + 2, bytes }) }
+  }
+
+  file.extend(each("", "\r", "\n", "\r\n"))
+  expect split(file).rows == rows
+}
+
 test "a file is refused if it lacks or repeats a column" {
   name = each(Column.all).name
   expect fault_in(kbart_of([], kbart_columns.replace(name, "other"))) == "lacks the column {name}"
