@@ -19,6 +19,7 @@
 13. If I'm given a link, it belongs to a holding of the named source that lets me read today every issue that I could mean.
 14. A link never changes an answer's status, source, date or detail.
 15. An issue such as `"3 & 4"`, `"2/3/4"` or `"52/1/2021"` gets me the same answers as its plain range or pair.
+16. A KBART file gives the same answers and the same report, whether its lines end in CRLF, LF or CR.
 
 ## Other rules
 - There's no sign-in, so anyone who can reach the port may ask about any institution.

@@ -76,7 +76,7 @@ With 50,000 journals and 5 million issues, the server started in 6 s and held 0.
 ## KBART files
 A source's `kbart` is the plain name of a vendor's file, in the folder that `--kbart FOLDER` gives, as in `{"name": "Vendor", "kbart": "v.txt"}`.
 
-The file is tab-separated UTF-8 with no quoting, and may have a byte order mark or CRLF. Cells are trimmed, and blank lines are ignored. Its first line names these columns, in any order or case, and others are ignored: `publication_title`, `print_identifier`, `online_identifier`, `date_first_issue_online`, `num_first_vol_online`, `num_first_issue_online`, `date_last_issue_online`, `num_last_vol_online`, `num_last_issue_online`, `embargo_info` and `coverage_depth`. The catalog is refused if there's no `--kbart`, or the file can't be read, or it lacks or repeats one of those columns.
+The file is tab-separated UTF-8 with no quoting, and may have a byte order mark. CRLF, LF and a bare CR each end one line, wherever they stand and in any mix. Cells are trimmed, and blank lines are ignored. Its first line names these columns, in any order or case, and others are ignored: `publication_title`, `print_identifier`, `online_identifier`, `date_first_issue_online`, `num_first_vol_online`, `num_first_issue_online`, `date_last_issue_online`, `num_last_vol_online`, `num_last_issue_online`, `embargo_info` and `coverage_depth`. The catalog is refused if there's no `--kbart`, or the file can't be read, or it lacks or repeats one of those columns.
 
 A file may also have a `title_url` column, which gives each row's link. If it has two, the first counts. A row that stops short of it, or whose cell isn't a link, is used without one.
 
@@ -130,7 +130,7 @@ Proved of the reply:
 - Those answers are the ones described above, except that links may be left out. Links never make a reply too long for a datagram. That each link is kept if there's room for it is only tested.
 - The server sends at most one reply to a request, only to its sender, and with at most three times its bytes. It's worked out from one catalog, for today's date in UTC.
 
-The proofs start once the text has been read into dates, numbers, names and rows, so text that's misread can still give a wrong answer. For example, the issue `"3, 4"` is read as a name, so a citation of issue 3 overlooks it, and a KBART file whose lines end in a bare CR can load with no rows. REVIEWS.md has the details. Nor do the proofs cover a lookup that's dropped. So these are only tested:
+The proofs start once the text has been read into dates, numbers, names and rows, so text that's misread can still give a wrong answer. For example, the issue `"3, 4"` is read as a name, so a citation of issue 3 overlooks it. Nor do the proofs cover a lookup that's dropped. So these are only tested:
 - Reading dates, numbers, pairs, ISSNs, embargoes and links from text, when an `issn` counts as left out, which spellings are the same name, and the names of the JSON's fields and statuses.
 - The catalog's other checks, such as that a range's end is one place, and that a sound catalog passes them. One is that no two journals share an ISSN, which is why a citation with an ISSN as its `journal` isn't asked for one.
 - Reading a KBART file's lines, columns and cells, which rows are skipped and why, and that a sound row is used, with or without a link.

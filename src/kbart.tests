@@ -149,7 +149,7 @@ test "a row with any bytes in a cell is used or reported, and spoils no other" (
   column: u8,
 ) {
   var cells = kbart_line().split('|').map(cell => copy cell.bytes)
-  cells[column % 11].extend(junk.filter(byte => byte != '\n'))
+  cells[column % 11].extend(junk.filter(byte => byte is not '\r' | '\n'))
   file =
     concat([kbart_of([]), cells.join("\t"), "\n", kbart_line("|1111-1119|").replace("|", "\t")])
   loaded = load_file(file, vendor_catalog())

@@ -44,7 +44,7 @@ pub data BadRow { reason: Text }
 
 pub fn split(contents: [u8]) -> Sheet fails BadFile {
   var lines = List<Line>()
-  for at, bytes in (contents.strip_prefix("\u{feff}") else contents).split('\n').list() {
+  for at, bytes in lines_of(contents.strip_prefix("\u{feff}") else contents) {
     if not is_blank(bytes) { lines.push(Line { number: at + 1, bytes }) }
   }
 
@@ -56,9 +56,13 @@ pub fn split(contents: [u8]) -> Sheet fails BadFile {
   Sheet { header, rows: lines }
 }
 
+// `lines` only knows LF and CRLF, but some spreadsheets end a line with a bare CR.
+fn lines_of(contents: [u8]) -> List<[u8]> {
+  contents.lines().flat_map(line => line.split('\r').list())
+}
+
 fn is_blank(line: [u8]) -> Bool { line.utf8() is some(text) and unicode.trim(text).is_empty() }
 
-// Trimming also takes off the CR of a CRLF.
 fn cells_of(line: Str) -> List<Str> { line.split('\t').map(cell => unicode.trim(cell)) }
 
 fn read_header(line: Str) -> Header fails BadFile {
