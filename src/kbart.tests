@@ -38,6 +38,22 @@ test "a row may cover more than the catalog lists" {
   expect loaded.answer("") == available
 }
 
+test "a last date of 9999 doesn't outweigh the row's last issue" {
+  ended = load_rows([kbart_line(last: "9999-12-31|2|3-4")])
+  expect ended.answer("2024") == available and ended.answer("2026") == :not_held
+  expect load_rows([kbart_line(last: "9999-12-31||")]).answer("2026") == available
+  expect load_rows([kbart_line(last: "9999-12-31|2|2")]).tally() == "0 [2]"
+}
+
+test "a first date of 0001 doesn't outweigh the row's first issue" {
+  begun = load_rows([kbart_line(first: "0001-01-01|2|3-4")])
+  expect begun.answer("2023") == :not_held and begun.answer("2025") == available
+}
+
+test "a real last date still stands in for an issue that isn't listed yet" {
+  expect load_rows([kbart_line(last: "2026-12-01|2|3")]).answer("2026") == available
+}
+
 test "a row that would be refused as a holding is skipped" {
   loaded = load_rows([
     each(
