@@ -121,6 +121,12 @@ test "a slip that would widen a holding is refused" {
     == "holdings[0].gaps[0]: ends before it begins"
 }
 
+test "a holding's dates are never placeholders, as a KBART row's may be" {
+  end = each(`"from":{"date":"0001-01-01","volume":1}`, `"to":{"date":"9999-12-31","volume":1}`)
+  expect mistake_in_holding(`{"journal":"A",` + end + "}")
+    == "holdings[0]: names an issue that the journal doesn't list"
+}
+
 test "a holding's url has to be a link, unless it's null" {
   expect mistake_in_holding(`{"journal":"A","url":` + each(`"HTTP://v.example"`, "null") + "}")
     == ""

@@ -276,8 +276,31 @@ pub fn world(edit rng: Rng) -> World {
   World { serials, vendors, libraries }
 }
 
-// A vendor may pad an end's date, or cover issues on either side of those that are listed.
+// Returns a date that's wholly in the year 0001 or 9999, or partly, or not at all.
+fn far_stamp(edit rng: Rng) -> Stamp {
+  (from, to) = one_of(edit rng, [
+    (1, 1),
+    (1, 1),
+    (9999, 9999),
+    (9999, 9999),
+    (0, 1),
+    (1, 2),
+    (2099, 2099),
+    (9998, 9999),
+  ])
+  (first, last) = (Date { year: from, month: 1, day: 1 }, Date { year: to, month: 12, day: 31 })
+  one_of(edit rng, [
+    Stamp { text: "{first}", first, last: first },
+    Stamp { text: "{last}", first: last, last },
+    Stamp { text: "{from.zero_pad(4)}/{to.zero_pad(4)}", first, last },
+  ])
+}
+
+// A vendor may pad an end's date, put a placeholder for it, or cover issues on either side of those
+// that are listed.
 fn padded(edit rng: Rng, exact: Cover, run: [Cover]) -> Cover {
+  if rng.below(6) == 0 { return Cover { ..exact, date: far_stamp(edit rng) } }
+
   first = (exact.date else return exact).first
   day = match rng.below(8) {
     0..=2 => first

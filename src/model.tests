@@ -165,12 +165,22 @@ pub fn World.deal_for(self, vendor: Vendor, row: Listing) -> Deal? {
   if vendor.deals.any(own => own.serial == serial) { return none }
 
   Serial { issn, run, .. } = @serials[serial]
-  Stretch { from, to } = row.deal.range
+  from = row.deal.range.from.undated_if_in(1)
+  to = row.deal.range.to.undated_if_in(9999)
   range = Stretch { from: from.as_end(run), to: to.issue_of_day(run) else to.as_end(run) }
   cell = row.deal.url?.trim() else ""
   url: Text? = if is_link(cell) { cell } else { none }
   deal = Deal { ..row.deal, serial, journal: issn, range, missing: [], gaps: [], url }
   if deal.is_sound(run) { deal } else { none }
+}
+
+fn Cover.undated_if_in(self, year: Int) -> Cover {
+  date = @date else return self
+  if [date.first, date.last].all(day => day.year == year) {
+    Cover { ..self, date: none }
+  } else {
+    self
+  }
 }
 
 fn Cover.as_end(self, run: [Cover]) -> Cover {
