@@ -46,6 +46,7 @@
 - A line of a KBART file that has only tabs and spaces is blank, and the first line that isn't blank names the columns. Empty cells count toward a row's length.
 - A row's identifier that isn't a listed ISSN is ignored if the other one is. Its title is looked up as a holding's `journal` is.
 - Beside a volume or issue, a row's date that runs into another year stands for all of those years. An end that fits several places is skipped, and doesn't fall back on its date.
+- Beside a placeholder date, a row's volume and issue stand alone. So the row is skipped if the catalog doesn't list them.
 - A first date in the middle of an issue leaves that issue out. So a row from 2024-06-15, with no volume or issue, doesn't serve the issue dated 2024-06, and isn't reported.
 - A row that isn't UTF-8 is skipped, even if the fault is only in its `title_url`.
 - A holding's `url` isn't trimmed, so a space before it refuses the catalog. One that's null counts as left out, as a null `embargo` does.

@@ -81,6 +81,7 @@ The file is tab-separated UTF-8 with no quoting, and may have a byte order mark.
 A file may also have a `title_url` column, which gives each row's link. If it has two, the first counts. A row that stops short of it, or whose cell isn't a link, is used without one.
 
 Each row is one holding, of the journal that lists either identifier as an ISSN. Only if both are blank does it go by the title. Its ends are a holding's `from` and `to`, with blank cells left out, except that:
+- A last date that's wholly in the year 9999 counts as blank, and so does a first date that's wholly in 0001. Other placeholders, such as 2099, can't be told from real dates, so by the next rule they can give access beyond the row's volume and issue.
 - Beside a volume or issue, a date stands for its whole year. If no listed issue then fits, the end is the date alone, as written, provided that's wholly before every listed issue or wholly after.
 - A last date that's a single day, with no volume or issue, means the issue whose date begins that day, if exactly one does.
 
