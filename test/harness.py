@@ -10,9 +10,9 @@ MAX_CITATIONS = 50
 MAX_DATAGRAM = 65_507
 
 
-def write_catalog(journals, sources):
-    """Its one institution has all of the sources."""
-    institutions = [{"name": "U", "sources": [source["name"] for source in sources]}]
+def write_catalog(journals, sources, held=None):
+    """Its one institution has the sources that `held` names, or else all of them."""
+    institutions = [{"name": "U", "sources": held or [source["name"] for source in sources]}]
     with open("new.json", "w") as file:
         file.write(json.dumps({"journals": journals, "sources": sources, "institutions": institutions}))
     os.rename("new.json", "catalog.json")
