@@ -3,6 +3,7 @@ import server/scenarios {
   becomes_true, checkpoint, move_clock, reload_config, run_command, send_sigterm, udp_connect_to,
   wait, write_bytes, write_file,
 }
+import system
 import ./samples { annual_catalog, kbart_columns, kbart_line, kbart_of, vendor_catalog }
 
 with scenarios
@@ -124,10 +125,31 @@ test "clients that send vague requests together are each answered" {
   })
 }
 
-fn with_vendor(rows: [Text], autostart: Bool = true, scenario: fn()) {
+// Work takes no time in a scene, so this is what makes a load last. It delays each file's contents.
+type SlowReads { delay: Duration }
+
+SlowReads is Fs {
+  forward begin,
+    write,
+    list,
+    list_with_stat,
+    stat_path,
+    prefetch,
+    mkdir,
+    mkdir_above,
+    rename,
+    remove
+
+  fn read(self, at: system.At, max_bytes: Int) -> Fs.read {
+    contents = Fs.read(at, max_bytes)
+    if @delay == 0s or tasks.sleep(@delay) is :woke { contents } else { :canceled }
+  }
+}
+
+fn with_vendor(rows: [Text], autostart: Bool = true, read_time: Duration = 0s, scenario: fn()) {
   (contents, file) = (vendor_catalog(), kbart_of(rows))
   scenarios.run(
-    main,
+    () => with Fs = SlowReads { delay: read_time } { main() },
     autostart: autostart,
     settings: ["--listen", "127.0.0.1:8090", "--catalog", "catalog.json", "--kbart", "kbart"],
     files: [("catalog.json", contents.bytes), ("kbart/v.txt", file.bytes)],
@@ -344,5 +366,53 @@ test "however changes and signals are timed, the latest files end up in use" (
     wait(catalog_check_interval * 2 + 1s)
     counts = scenarios.Checkpoint {}.log_lines().filter(line => line.starts_with("loaded "))
     expect counts.last() == "loaded {named}: {rows[named]} used, 0 skipped"
+  })
+}
+
+test "however slow the loads and fast the batch, each is served, and the last file is too" (
+  slowness: u8,
+  changes: [(Bool, u8); 8],
+) {
+  read_time = 15ms * slowness
+  with_vendor([], read_time: read_time, () => {
+    for at, (has_signal, pause) in changes {
+      replace_file("kbart/v.txt", kbart_of(List.filled(at + 1, kbart_line())))
+      if has_signal { reload_config([]) }
+      wait(20ms * pause)
+    }
+
+    wait(read_time * 4 + 8s)  // This is time for two loads, each of two files.
+    logged = scenarios.Checkpoint {}.log_lines().filter(line => line != "reload: done")
+    expect logged.filter(line => not line.starts_with("loaded ")) == []
+    expect logged.last() == "loaded v.txt: 8 used, 0 skipped"
+  })
+}
+
+test "a reload is served on time during a batch, whenever the files change" {
+  pause = each(500ms, 1s, 2s, 3s)
+  with_vendor([kbart_line()], read_time: 4s, () => {
+    wait(30s + each(0s, 500ms, 3s))
+    replace_file("catalog.json", vendor_catalog().replace("Vendor", "Other"))
+    due = Clock.now() + 9s
+    reload_config([])
+    while Clock.now() < due {
+      replace_file("kbart/v.txt", kbart_of([kbart_line()]))
+      wait(pause)
+    }
+
+    expect ask_for_2024() == from_vendor.replace("Vendor", "Other")
+  })
+}
+
+test "SIGTERM doesn't wait for a reload, or for the one that's due after it" {
+  with_vendor([], read_time: 4s, () => {
+    wait(30s)
+    reload_config([])
+    wait(1s * each(0..7))
+    replace_file("kbart/v.txt", from_2025)
+    wait(each(0s, 2500ms))
+    since = checkpoint()
+    send_sigterm()
+    expect since.exit_codes() == [0] and checkpoint().at - since.at < 1000
   })
 }
