@@ -20,6 +20,7 @@
 14. A link never changes an answer's status, source, date or detail.
 15. An issue such as `"3 & 4"`, `"2/3/4"` or `"52/1/2021"` gets me the same answers as its plain range or pair.
 16. A KBART file gives the same answers and the same report, whether its lines end in CRLF, LF or CR.
+17. Replacing a KBART file with a sound one never makes a reload fail, and the newest files are always served in the end.
 
 ## Other rules
 - There's no sign-in, so anyone who can reach the port may ask about any institution.

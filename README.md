@@ -102,7 +102,7 @@ That loads everything without listening, and exits with 0, or with 2 if the cata
     v.txt:6: coverage_depth is "abstracts", but must be fulltext or blank
     v.txt: 5 used, 2 skipped
 
-Every reload reads the files again, and renaming a new one over one of them starts a reload within about 7 s.
+Every reload reads the files again, and renaming a new one over one of them starts a reload once none has changed for a second or two. A reload that's under way finishes and is served first, and another follows with no signal.
 
 With the large catalog above and a file of a million rows, half of them skipped and each with a link of 100 bytes, the server started in 11 s and held 0.8 GB, or 2.9 GB at the peak of a reload.
 
@@ -136,7 +136,7 @@ The proofs start once the text has been read into dates, numbers, names and rows
 - The catalog's other checks, such as that a range's end is one place, and that a sound catalog passes them. One is that no two journals share an ISSN, which is why a citation with an ISSN as its `journal` isn't asked for one.
 - Reading a KBART file's lines, columns and cells, which rows are skipped and why, and that a sound row is used, with or without a link.
 - Which of several helpful details helps most.
-- That the server does reply, that the longest reply without links fits in a datagram, reloading, a SIGHUP during the first load, and how long a catalog takes to load.
+- That the server does reply, that the longest reply without links fits in a datagram, reloading, even during a batch of KBART files, a SIGHUP during the first load, and how long a catalog takes to load.
 - That ordinary requests are answered during a flood of vague ones, which are dropped after 10 s. No test floods the server with ordinary requests.
 
 Whole requests, from the catalog's text to the reply's, are also compared with a separate model, on drawn catalogs with irregular issues and every kind of holding. So are drawn KBART rows.

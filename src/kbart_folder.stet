@@ -30,14 +30,20 @@ pub fn read_and_watch(folder: Path, names: [FileName]) -> Map<Text, List<u8>> {
 
 pub fn stop_watching() { WatchedFiles.set([]) }
 
-// Returns when it's canceled, or a watched file has changed and isn't still being written. Nothing
-// is watched from then until the next read, so a change is only reported once.
-pub fn wait_for_change(folder: Path) {
+// Returns true once a watched file has changed and isn't still being written, or false if it's
+// canceled. Nothing is watched from then until the next read, so a change is only reported once.
+pub fn wait_for_change(folder: Path) -> Bool {
   var previous = List<Version>()
   while tasks.sleep(check_interval) is :woke {
     loaded = WatchedFiles.get()
     current = loaded.map(version => version_of(folder, version.name))
-    if current != loaded and current == previous { return stop_watching() }
+    if current != loaded and current == previous {
+      stop_watching()
+      return true
+    }
+
     previous = current
   }
+
+  false
 }

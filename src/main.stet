@@ -17,6 +17,7 @@ import ./catalog_file { Mistake }
 import ./kbart { Report }
 import ./kbart_folder
 import ./protocol
+import ./reload_requests { ReloadRequests }
 
 const max_datagram_size = 65_536
 const catalog_check_interval = 5s
@@ -78,10 +79,7 @@ fn read_kbart_files(inputs: Inputs, contents: [u8]) -> Map<Text, List<u8>> {
 // Parses on another thread, so that requests are answered during a reload.
 inline fn in_background<T: Copy + Owned>(parse: pure fn() -> T fails Mistake) -> T {
   parsed = cores.compute(parse) catch e { fail settings.invalid("--catalog", "{e}") }
-  parsed else fail settings.invalid(
-    "--catalog",
-    "a KBART file changed or the server stopped while it was being read",
-  )
+  parsed else fail settings.invalid("--catalog", "the server stopped while it was being read")
 }
 
 // Returns how many SIGHUPs have arrived, without waiting for one.
@@ -113,13 +111,17 @@ fn print_report(report: Report) {
   Console.print("{report.file}: {report.counts()}")
 }
 
-// on_reload always loads at its first check, so starting it again takes up a changed KBART file. It
-// can't be given those files to watch, since each catalog may name different ones.
+// on_reload can't be given the KBART files to watch, since each catalog may name different ones,
+// and it fails a reload during which a watched file changes.
 fn watch_inputs(inputs: Inputs) {
   folder = inputs.kbart else return watch_catalog(inputs)
-  while not tasks.is_canceled() {
-    tasks.cancel_when(() => watch_catalog(inputs), () => kbart_folder.wait_for_change(folder))
-  }
+  _ = tasks.all(
+    () => with Reload = reload_requests.AsHangups {} { watch_catalog(inputs) },
+    reload_requests.pass_on_hangups,
+    () => {
+      while kbart_folder.wait_for_change(folder) { ReloadRequests.add() }
+    },
+  )
 }
 
 fn watch_catalog(inputs: Inputs) {

@@ -333,7 +333,7 @@ test "nothing is loaded for a file that isn't named, or for one that's still bei
     }
 
     wait(60s)
-    expect since.log_lines() == ["loaded v.txt: 30 used, 0 skipped"]
+    expect since.log_lines() == ["loaded v.txt: 30 used, 0 skipped", "reload: done"]
   })
 }
 
