@@ -292,6 +292,19 @@ test "a double volume is read as a double issue is, but not with a year after it
   expect answer_from(file, `"volume":3`) == unknown_issue
 }
 
+test "a Turkish title or name matches itself in capitals, but not without its other accents" {
+  file =
+    catalog_of("Türk Tıp Dergisi", [`{"date":2020}`], []).replace("Northfield", "Ege Üniversitesi")
+  (title, answer) = each(
+    ("TÜRK TIP DERGİSİ", available),
+    ("TÜRK TIP DERGISI", available),
+    ("türk tip dergisi", available),
+    ("Turk Tip Dergisi", unknown_journal),
+  )
+  request = request_for([`{"journal":` + json.quote(title) + "}"])
+  expect reply_from(file, request.replace("Northfield", "EGE ÜNİVERSİTESİ")) == reply_with([answer])
+}
+
 test "an issn beside a shared title says which journal is meant" {
   (issn, answer) = each(
     (`"11111119"`, not_held),
