@@ -29,7 +29,7 @@
 - If only some of the issues that a citation could mean are open, a detail is asked for, even if the rest are just embargoed. So it is if some will open, but no source will ever serve them all on the same day.
 - A catalog is refused until an unnumbered issue that has another's date and volume is given a name, which its readers then have to cite.
 - Today is the date in UTC, for every institution.
-- Names and titles match whatever their case and spacing, but accents and punctuation count. An ISSN's hyphen is optional.
+- Names and titles match whatever their case and spacing, but accents and punctuation count. I, İ, ı and i are one letter, even in a volume's or an issue's name, so titles that differ only in those are a shared title. An ISSN's hyphen is optional.
 - A shared title with no ISSN is always answered by asking for it, even if only one of its journals has the cited volume.
 - A citation whose details contradict each other is an unknown issue. We don't guess which one is wrong.
 - A date, volume or issue that's null counts as unknown, and one that's blank is invalid. So is a citation that repeats one of those, `journal` or `issn`.

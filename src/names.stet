@@ -29,7 +29,27 @@ pub Issn is FromText {
 }
 
 // Returns the same key for texts that differ only in case or spacing.
-pub fn text_key(text: Str) -> Text { unicode.words(unicode.name_key(text)).join(" ") }
+pub fn text_key(text: Str) -> Text {
+  unicode.words(with_plain_i(unicode.name_key(text))).join(" ")
+}
+
+const dot_above = "\u{307}"
+
+// Turkish pairs I with ı and İ with i. name_key leaves ı alone, and makes İ an i with a dot above.
+fn with_plain_i(take key: Text) -> Text {
+  if not (key.contains("ı") or key.contains(dot_above)) { return key }
+
+  var plain = "", is_on_i = false
+  for char in unicode.nfd(key.replace("ı", "i")).chars {
+    if is_on_i and "{char}" == dot_above { continue }
+
+    // An accent below a letter is sorted ahead of its dot.
+    is_on_i = char == 'i' or (is_on_i and unicode.nfd("{dot_above}{char}").ends_with(dot_above))
+    plain.push_char(char)
+  }
+
+  unicode.nfc(plain)
+}
 
 // Returns the key that a title or an ISSN is looked up by.
 pub fn journal_key(name: Str) -> Text {
