@@ -1,7 +1,7 @@
 # Notes
 
 ## Open questions about the spec
-- **What should give way when links make a reply too long for a datagram?** Fifty answers with a 1,500-byte sign-in link are over the 65,507 bytes that can be sent, and no reply at all would break rules 5 and 14. We send every answer, and leave links out: in the citations' order, each answer keeps its link if there's still room for it. Nothing in the reply says that a link was left out, and asking about fewer citations gets it.
+None.
 
 ## Rules that must always hold
 1. If I'm told that an article is available, that one source lets me read today every issue that my citation could mean.
@@ -36,6 +36,7 @@
 - A year, volume or issue is the same number with `.0` after it. A volume or issue with any other fraction, or with an exponent, is a name.
 - A pair of numbers is joined by a hyphen, a slash or an en dash, so `"5 & 7/2020"` is a name, year and all. So is a volume whose numbers fall, such as `"2019/20"`.
 - An en dash joins numbers wherever a hyphen does, but in a name the two differ.
+- A pair of equal numbers is just that number, so `"2/2"` could also mean `"2/1"`.
 - An issue that has no number never fits a citation that has one.
 - Where an issue's date is vague, doubt counts against access: a range has to contain all of it, a gap need only touch it, a `P` wall counts from its last day, and an `R` wall from its first.
 - An issue that's listed ahead of its date is reported as embargoed until that date begins, even if its source has no embargo.
@@ -51,8 +52,12 @@
 - A first date in the middle of an issue leaves that issue out. So a row from 2024-06-15, with no volume or issue, doesn't serve the issue dated 2024-06, and isn't reported.
 - A row that isn't UTF-8 is skipped, even if the fault is only in its `title_url`.
 - A holding's `url` isn't trimmed, so a space before it refuses the catalog. One that's null counts as left out, as a null `embargo` does.
+- When a reply would be too long for a datagram, every answer is sent, and each in turn keeps its link if there's room. Nothing in the reply says that a link was left out.
 - A skipped row is reported once, with the first fault that's found.
 - Sources may share a KBART file, and each gets its own report.
 - A KBART file that's a symbolic link to somewhere outside its folder can't be read.
+- A KBART file that's cut short, as by a stalled download, is served as far as it goes.
+- A KBART file that changes every second holds up the others until it stops, the catalog changes or SIGHUP is sent.
+- A request that isn't UTF-8 gets no reply, even if the fault is in just one citation.
 - A lookup that isn't finished in 10 s, or that arrives when too many are waiting, gets no reply.
 - A request is vague if its citations could mean over 5,000 issues in all. Vague ones are worked on two at a time, in a line with 256 places, and other requests go past that line.

@@ -1,5 +1,7 @@
 # Reviews
 
+The bugs in the two reviews of 2027-01-08 are mended. The owner has settled their questions, and NOTES.md and README.md have the rules.
+
 ## 2027-01-08, at b4d326c
 I ran the built server and `--check`, and tried:
 - Links: most of the ticket's cases, gaps and walls, odd characters, values that aren't text, and long links on each side of `pad_to`.
