@@ -84,6 +84,8 @@ inline fn in_background<T: Copy + Owned>(parse: pure fn() -> T fails Mistake) ->
 
 // Returns how many SIGHUPs have arrived, without waiting for one.
 fn count_hangups() -> Int? {
+  claim Reload.wait called
+
   :again(total) = Reload.wait(-1) else return none
   total
 }
@@ -198,8 +200,8 @@ fn serve(socket: net.Socket) -> Bool {
 
 // The exit code is 2 for a bad option or catalog, and 1 if the socket fails.
 fn main() -> u8 {
-  // Until the first call of Reload.wait, a SIGHUP would end the server.
-  claim before load_catalog(_) { Reload.wait called }
+  // Until count_hangups has called Reload.wait, a SIGHUP would end the server.
+  claim before load_catalog(_) { count_hangups() returned _ }
 
   options = cli.read<Options>("journal-access") catch e { return cli.report(e) }
   inputs = Inputs { catalog: options.catalog.path(), kbart: options.kbart?.path() }
