@@ -132,9 +132,9 @@ Proved of the reply:
 - The server sends at most one reply to a request, only to its sender, and with at most three times its bytes. It's worked out from one catalog, for today's date in UTC.
 
 The proofs start once the text has been read into dates, numbers, names and rows, so text that's misread can still give a wrong answer. For example, the issue `"3, 4"` is read as a name, so a citation of issue 3 overlooks it. Nor do the proofs cover a lookup that's dropped. So these are only tested:
-- Reading dates, numbers, pairs, ISSNs, embargoes and links from text, when an `issn` counts as left out, which spellings are the same name, and the names of the JSON's fields and statuses.
+- Reading dates, numbers, pairs, ranges, ISSNs, embargoes and links from text, when an `issn` counts as left out, which spellings are the same name, and the names of the JSON's fields and statuses.
 - The catalog's other checks, such as that a range's end is one place, and that a sound catalog passes them. One is that no two journals share an ISSN, which is why a citation with an ISSN as its `journal` isn't asked for one.
-- Reading a KBART file's lines, columns and cells, which rows are skipped and why, and that a sound row is used, with or without a link.
+- Reading a KBART file's lines, columns and cells, which dates are placeholders, which rows are skipped and why, and that a sound row is used, with or without a link.
 - Which of several helpful details helps most.
 - That the server does reply, that the longest reply without links fits in a datagram, reloading, even during a batch of KBART files, a SIGHUP during the first load, and how long a catalog takes to load.
 - That ordinary requests are answered during a flood of vague ones, which are dropped after 10 s. No test floods the server with ordinary requests.
