@@ -23,7 +23,7 @@ fn with_server(scenario: fn()) {
 }
 
 // Sends a datagram, and returns the reply, or "" if there's none within a second.
-fn send(client: Str, datagram: Str) -> Text {
+fn send(client: Str, datagram: [u8]) -> Text {
   write_bytes(client, datagram, 1s).bytes().utf8_lossy()
 }
 
@@ -32,6 +32,24 @@ test "a request is answered, even after a datagram that wasn't one" {
     expect send("page", "hello") == ""
     expect send("page", `{"institution":"Lakeside","citations":[{"journal":"Nowhere"}]}`)
       == `{"answers":[{"status":"unknown_journal"}]}`
+  })
+}
+
+test "a request that repeats its id or citations, or isn't UTF-8, gets no reply" {
+  members = `"institution":"Northfield","citations":[]}`
+  with_server(() => {
+    expect send("page", `{"id":"a","id":"b",` + members) == ""
+    expect send("page", `{"citations":[],` + members) == ""
+    expect send("page", concat([`{"note":"`, [0xe9], `",`, members])) == ""
+    expect send("page", `{` + members) == `{"answers":[]}`
+  })
+}
+
+test "a second server on the same address exits with 1, and the first still answers" {
+  with_server(() => {
+    ended = run_command("--listen 127.0.0.1:8090 --catalog catalog.json")
+    expect ended.exit_code == 1 and ended.stdout == "" and ended.stderr.contains("in use")
+    expect send("page", `{"institution":"Northfield","citations":[]}`) == `{"answers":[]}`
   })
 }
 
@@ -206,6 +224,35 @@ test "--check reports on each source's file, in the catalog's order, and doesn't
       "Z list.txt:2: the source's own holdings name this journal, and are used instead",
       "Z list.txt: 0 used, 1 skipped",
     ]
+  })
+}
+
+test "--check reports a row once, for its first fault" {
+  rows = [
+    kbart_line("||", first: "Spring||", embargo: "1 year", depth: "abstracts"),
+    kbart_line("||", first: "Spring||", embargo: "1 year", depth: "fulltext"),
+    kbart_line("||", embargo: "1 year", depth: "fulltext"),
+    kbart_line("||", depth: "fulltext"),
+  ]
+  with_vendor(rows, autostart: false, () => {
+    ended = run_command(check)
+    lines = ended.stdout.lines()
+    expect ended.exit_code == 0
+    expect lines[0].starts_with("v.txt:2: coverage_depth ")
+    expect lines[1].starts_with("v.txt:3: date_first_issue_online ")
+    expect lines[2].starts_with("v.txt:4: embargo_info ")
+    expect lines[3..] == ["v.txt:5: the row has no identifier or title", "v.txt: 0 used, 4 skipped"]
+  })
+}
+
+test "--check reports an unlisted last volume beside the year 9999, but not beside 2099" {
+  with_vendor([kbart_line(last: "9999-12-31|9|")], autostart: false, () => {
+    expect run_command(check).stdout.lines() == [
+      "v.txt:2: the last volume or issue names an issue that the journal doesn't list",
+      "v.txt: 0 used, 1 skipped",
+    ]
+    write_file("kbart/v.txt", kbart_of([kbart_line(last: "2099-12-31|9|")]))
+    expect run_command(check).stdout == "v.txt: 1 used, 0 skipped\n"
   })
 }
 

@@ -305,6 +305,37 @@ test "a Turkish title or name matches itself in capitals, but not without its ot
   expect reply_from(file, request.replace("Northfield", "EGE ÜNİVERSİTESİ")) == reply_with([answer])
 }
 
+test "titles that differ only in a Turkish i are shared, and need ISSNs" {
+  file = `{"journals":[{"titles":["Tıp"],"issns":["1111-1119"],"issues":[{"date":2020}]},`
+    + `{"titles":["Tip"],"issns":["2222-2227"],"issues":[{"date":2020}]}],`
+    + `"sources":[{"name":"Vendor","holdings":[{"journal":"1111-1119"}]}],`
+    + `"institutions":[{"name":"Northfield","sources":["Vendor"]}]}`
+  citations = [
+    `{"journal":"Tıp"}`,
+    `{"journal":"Tip","issn":"1111-1119"}`,
+    `{"journal":"Tıp","issn":"2222-2227"}`,
+  ]
+  expect reply_from(file, request_for(citations))
+    == reply_with([needs_issn, available_from("Vendor"), not_held])
+  expect catalog_file.parse(file.replace(`"2222-2227"`, "")) fails catalog_file.Mistake {
+    place: "journals[1]",
+    ..,
+  }
+}
+
+test "a pair of equal numbers is just that number, and an en dash in a name isn't a hyphen" {
+  covers = [
+    cover("2020-01", "issue", "2/1"),
+    cover("2020-02", "issue", "2/2"),
+    cover("2020-03", "issue", "Suppl-A"),
+  ]
+  file = catalog_of("J", covers, [`"from":{"date":"2020-02"}`])
+  expect answer_from(file, `"issue":"2/1"`) == not_held
+  expect answer_from(file, each(`"issue":"2/2"`, `"issue":2`)) == needs("date")
+  expect answer_from(file, `"issue":"SUPPL—A"`) == available
+  expect answer_from(file, `"issue":"Suppl–A"`) == unknown_issue
+}
+
 test "an issn beside a shared title says which journal is meant" {
   (issn, answer) = each(
     (`"11111119"`, not_held),
