@@ -8,7 +8,11 @@ import ./issues { Issue }
 import ./kbart_file { BadRow, Header, Line, Sheet }
 import ./kbart_row
 
-pub data Loaded { known: Catalog, reports: List<Report> }
+// The two are frozen apart, so that the server can keep the catalog without the skipped rows.
+pub data Loaded { known: Frozen<Catalog>, reports: Frozen<List<Report>> }
+
+// This frees the reports, which may list a million rows.
+pub fn Loaded.into_catalog(take self) -> Frozen<Catalog> { @known }
 
 pub data Report { file: FileName, used: Int = 0, skipped: List<Skipped> = [] }
 pub data Skipped { line: Int, reason: Text }
@@ -20,14 +24,14 @@ pub fn load(contents: [u8], files: Map<Text, List<u8>>) -> Loaded fails Mistake 
   // The files change nothing but their own sources' holdings.
   claim if succeeds {
     catalog_file.parse(contents) returns parsed
-      and identical(result.known, Catalog { ..parsed, sources: result.known.sources })
+      and identical(result.known.value, Catalog { ..parsed, sources: result.known.sources })
       and are_complete(result.known.sources, parsed.sources, parsed, files)
   }
 
   var known = catalog_file.parse(contents)
   (sources, reports) = complete_sources(known, files)
   known.sources = sources
-  Loaded { known, reports }
+  Loaded { known: Frozen.of(known), reports: Frozen.of(reports) }
 }
 
 fn complete_sources(known: Catalog, files: Map<Text, List<u8>>) -> (List<Source>, List<Report>)

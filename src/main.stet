@@ -14,7 +14,7 @@ import tasks
 import time { Date }
 import ./catalog { Catalog }
 import ./catalog_file { Mistake }
-import ./kbart { Report }
+import ./kbart { Loaded, Report }
 import ./kbart_folder
 import ./protocol
 import ./reload_requests { ReloadRequests }
@@ -51,24 +51,18 @@ shared port LatestCatalog = Latest { get, set }
 shared port VaguePlaces = Semaphore
 shared port VagueTurns = Semaphore
 
-// The two are frozen apart, so that the server can keep the catalog without the skipped rows.
-data Load { known: Frozen<Catalog>, reports: Frozen<List<Report>> }
-
 // A catalog that doesn't fit in memory fails like any other bad one, and doesn't end the server.
-fn load_catalog(inputs: Inputs) -> Load {
+fn load_catalog(inputs: Inputs) -> Loaded {
   tasks.isolated(() => read_catalog(inputs)) catch tasks.StopReport(stop) {
     fail settings.invalid("--catalog", "{stop}")
   }
 }
 
-fn read_catalog(inputs: Inputs) -> Load {
+fn read_catalog(inputs: Inputs) -> Loaded {
   kbart_folder.stop_watching()  // This load takes up any change so far.
   contents = io.read(inputs.catalog)
   files = read_kbart_files(inputs, contents)
-  in_background(() => {
-    loaded = kbart.load(contents, files)
-    Load { known: Frozen.of(loaded.known), reports: Frozen.of(loaded.reports) }
-  })
+  in_background(() => kbart.load(contents, files))
 }
 
 fn read_kbart_files(inputs: Inputs, contents: [u8]) -> Map<Text, List<u8>> {
@@ -91,7 +85,7 @@ fn count_hangups() -> Int? {
 }
 
 // If the file is replaced during a load that succeeds, watch_catalog takes up the new one.
-fn load_first_catalog(inputs: Inputs) -> Load {
+fn load_first_catalog(inputs: Inputs) -> Loaded {
   loop {
     hangups = count_hangups()
     return load_catalog(inputs) catch e {
@@ -102,10 +96,8 @@ fn load_first_catalog(inputs: Inputs) -> Load {
   }
 }
 
-// Logs each KBART file's counts, and returns the catalog to serve.
-fn Load.announce(take self) -> Frozen<Catalog> {
-  for report in @reports.value { Log.line("loaded {report.file}: {report.counts()}") }
-  @known
+fn log_counts(loaded: Loaded) {
+  for report in loaded.reports.value { Log.line("loaded {report.file}: {report.counts()}") }
 }
 
 fn print_report(report: Report) {
@@ -131,7 +123,10 @@ fn watch_catalog(inputs: Inputs) {
     [inputs.catalog],
     catalog_check_interval,
     _ => load_catalog(inputs),
-    load => LatestCatalog.set(load.announce()),
+    loaded => {
+      log_counts(loaded)
+      LatestCatalog.set(loaded.into_catalog())
+    },
   )
 }
 
@@ -205,17 +200,18 @@ fn main() -> u8 {
 
   options = cli.read<Options>("journal-access") catch e { return cli.report(e) }
   inputs = Inputs { catalog: options.catalog.path(), kbart: options.kbart?.path() }
-  load = load_first_catalog(inputs) catch e {
+  loaded = load_first_catalog(inputs) catch e {
     return io.report(2, "journal-access: can't load the catalog: {e}")
   }
 
   if options.check {
-    for report in load.reports.value { print_report(report) }
+    for report in loaded.reports.value { print_report(report) }
     return 0
   }
 
   address = options.listen else panic("only --check can do without it")
-  known = load.announce()
+  log_counts(loaded)
+  known = loaded.into_catalog()
   _serving = serving.begin()
   socket = net.listen_udp(address.host, address.port) catch e {
     return io.report(1, "journal-access: {e}")
