@@ -410,7 +410,7 @@ test "however changes and signals are timed, the latest files end up in use" (
     }
 
     // A catalog that's replaced twice may get its old inode back, and then takes a second check.
-    wait(catalog_check_interval * 2 + 1s)
+    wait(loading.catalog_check_interval * 2 + 1s)
     counts = scenarios.Checkpoint {}.log_lines().filter(line => line.starts_with("loaded "))
     expect counts.last() == "loaded {named}: {rows[named]} used, 0 skipped"
   })
