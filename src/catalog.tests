@@ -1,6 +1,5 @@
 import ./catalog_file
-
-const demo: [u8] = embed "../demo/catalog.json"
+import ./sample_catalogs { demo }
 
 fn sources_of(institution: Str, journal: Str) -> List<Text> {
   known = catalog_file.parse(demo)

@@ -1,13 +1,14 @@
 import ./lookup { Answer, Citation }
-import ./samples { cite, day, kbart_columns, kbart_line, kbart_of, vendor_catalog }
+import ./sample_catalogs { catalog_of, holding_of, journal_of, source_of }
+import ./samples { cite, day, kbart_columns, kbart_line, kbart_of }
 
-fn load_file(file: [u8], contents: Str) -> Loaded {
+fn load_file(file: [u8], contents: Text = catalog_of([source_of(kbart: "v.txt")])) -> Loaded {
   var files = Map<Text, List<u8>>()
   files["v.txt"] = file
   load(contents, files)
 }
 
-fn load_rows(rows: [Text]) -> Loaded { load_file(kbart_of(rows), vendor_catalog()) }
+fn load_rows(rows: [Text]) -> Loaded { load_file(kbart_of(rows)) }
 
 fn Loaded.answer(self, date: Str, journal: Str = "Pond Life", issue: Str = "") -> Answer {
   asker = @known.institution_named("Northfield") else panic("the catalog lists it")
@@ -76,18 +77,15 @@ test "skipped rows don't keep the others from loading" {
     kbart_line("|n/a|11111119", depth: "Fulltext"),
   ])
   reversed = file.lines().map(line => line.split('\t').list().reversed().join("\t") + "\r\n")
-  loaded = load_file(each(file, "\u{feff}" + reversed.join("")), vendor_catalog())
+  loaded = load_file(each(file, "\u{feff}" + reversed.join("")))
   expect loaded.tally() == "2 [3, 4, 5, 6, 7]"
   expect loaded.answer("", each("Survey Quarterly", "1111-1119")) == available
   expect loaded.answer("") == :not_held
 }
 
 test "a source's own holdings take the place of its rows for that journal" {
-  own = `"holdings":[{"journal":"Freshwater Ecology","missing":[{"date":"2024-06"}]}]`
-  loaded = load_file(
-    kbart_of([kbart_line()]),
-    vendor_catalog(`{"name":"Vendor","kbart":"v.txt",` + own + "}"),
-  )
+  own = holding_of("Freshwater Ecology", `"missing":[{"date":"2024-06"}]`)
+  loaded = load_file(kbart_of([kbart_line()]), catalog_of([source_of([own], kbart: "v.txt")]))
   expect loaded.answer("2024-06") == :not_held
   expect loaded.answer("2024-03") == available
   expect loaded.tally() == "0 [2]"
@@ -99,18 +97,14 @@ test "several rows for one journal count together" {
 }
 
 test "an identifier doesn't find a title that's spelled like an ISSN" {
-  contents = vendor_catalog().replace("Survey Quarterly", "0000-0000")
+  contents = catalog_of([source_of(kbart: "v.txt")], [journal_of("0000-0000", [], ["2222-2227"])])
   expect load_file(kbart_of([kbart_line("|0000-0000|")]), contents).tally() == "0 [2]"
 }
 
 fn load_under(embargo: Str, is_in_row: Bool) -> Loaded {
   if is_in_row { return load_rows([kbart_line(embargo: embargo)]) }
-  load(
-    vendor_catalog(
-      `{"name":"Vendor","holdings":[{"journal":"Pond Life","embargo":"` + embargo + `"}]}`
-    ),
-    Map(),
-  )
+  held = holding_of("Pond Life", `"embargo":"` + embargo + `"`)
+  load(catalog_of([source_of([held])]), Map())
 }
 
 test "walls give the same answers in a row as in the catalog" {
@@ -139,10 +133,8 @@ test "a wall that's a mistake skips a row, and refuses a catalog" {
 
 test "issues that are dated only by their year need a last issue" {
   covers = List.filled_by(4, at => `{"date":2020,"issue":` + "{at + 1}}")
-  contents = vendor_catalog().replace_first(
-    `"issues": [`,
-    `"issues":[` + covers.join(",") + `]},{"titles":["Other"],"issues":[`,
-  )
+  contents =
+    catalog_of([source_of(kbart: "v.txt")], [journal_of("Pond Life", covers, ["1234-5679"])])
   by_day = load_file(kbart_of([kbart_line(last: "2020-01-01||")]), contents)
   expect by_day.answer("", issue: "1") == :not_held
 
@@ -154,10 +146,7 @@ test "issues that are dated only by their year need a last issue" {
 }
 
 test "a file that lacks a column refuses the catalog" {
-  expect load_file("publication_title\n", vendor_catalog()) fails Mistake {
-    place: "sources[0].kbart",
-    ..,
-  }
+  expect load_file("publication_title\n") fails Mistake { place: "sources[0].kbart", .. }
 }
 
 test "a row with any bytes in a cell is used or reported, and spoils no other" (
@@ -168,14 +157,14 @@ test "a row with any bytes in a cell is used or reported, and spoils no other" (
   cells[column % 11].extend(junk.filter(byte => byte is not '\r' | '\n'))
   file =
     concat([kbart_of([]), cells.join("\t"), "\n", kbart_line("|1111-1119|").replace("|", "\t")])
-  loaded = load_file(file, vendor_catalog())
+  loaded = load_file(file)
   expect loaded.answer("", "1111-1119") == available
   expect loaded.tally() == "2 []" or (loaded.tally() == "1 [3]" and loaded.answer("") == :not_held)
 }
 
 // Returns the link that comes with Pond Life's 2025, from a file whose rows are all used.
 fn link_from(rows: [Text], columns: Str = "{kbart_columns}|title_url") -> Text? {
-  loaded = load_file(kbart_of(rows, columns), vendor_catalog())
+  loaded = load_file(kbart_of(rows, columns))
   expect loaded.tally() == "{rows.size} []"
   :available("Vendor", url) = loaded.answer("2025") else panic("it should be available")
   url?.text()
@@ -202,7 +191,7 @@ test "the link is from the first row that has one and serves the citation by its
 test "a skipped row doesn't lend its link to the source's own holding" {
   loaded = load_file(
     kbart_of(["{kbart_line()}|http://a"], "{kbart_columns}|title_url"),
-    vendor_catalog(`{"name":"Vendor","kbart":"v.txt","holdings":[{"journal":"Pond Life"}]}`),
+    catalog_of([source_of([holding_of("Pond Life")], kbart: "v.txt")]),
   )
   expect loaded.tally() == "0 [2]" and loaded.answer("2025") == available
 }

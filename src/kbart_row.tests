@@ -1,6 +1,5 @@
+import ./sample_catalogs { demo }
 import ./samples { awkward_run, kbart_of, kbart_line, run_of }
-
-const demo: [u8] = embed "../demo/catalog.json"
 
 fn row_of(take cells: Text) -> Row {
   file = kbart_of([cells])

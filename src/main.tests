@@ -4,11 +4,10 @@ import server/scenarios {
   wait, write_bytes, write_file,
 }
 import system
-import ./samples { annual_catalog, kbart_columns, kbart_line, kbart_of, vendor_catalog }
+import ./sample_catalogs { catalog_of, catalog_of_run, demo, holding_of, source_of, yearly_covers }
+import ./samples { kbart_columns, kbart_line, kbart_of }
 
 with scenarios
-
-const demo: [u8] = embed "../demo/catalog.json"
 
 fn with_server(scenario: fn()) {
   scenarios.run(
@@ -98,16 +97,18 @@ fn available_twice(client: Str, source: Str) -> Text {
   `{"id":"` + client + `","answers":[` + "{answer},{answer}]}"
 }
 
-fn rename_stacks() {
-  reload_config([("catalog.json", demo.replace("Print Stacks", "Annex"))])
+fn reload_catalog(contents: Str) { reload_config([("catalog.json", contents.bytes)]) }
+
+fn move_to_annex() {
+  reload_catalog(catalog_of([source_of([holding_of("Pond Life")], name: "Annex")]))
 }
 
 test "a new catalog is taken up, and a broken one leaves the last good one in use" {
   with_server(() => {
     set_clock("2027-01-07T12:00:00Z")
-    reload_config([("catalog.json", demo[..demo.size / 2])])
+    reload_catalog(demo[..demo.size / 2])
     expect ask_twice("page") == available_twice("page", "Print Stacks")
-    rename_stacks()
+    move_to_annex()
     expect ask_twice("page") == available_twice("page", "Annex")
   })
 }
@@ -119,7 +120,7 @@ test "clients that ask during a reload each get their own reply, from one catalo
     for client in clients { udp_connect_to(client, scenarios.port) }
     (replies, _) = simulate(
       only: [],
-      () => tasks.all(() => tasks.map(clients, client => ask_twice(client)), rename_stacks),
+      () => tasks.all(() => tasks.map(clients, client => ask_twice(client)), move_to_annex),
     )
     for at, client in clients {
       expect ["Print Stacks", "Annex"].any(source => replies[at] == available_twice(client, source))
@@ -129,11 +130,11 @@ test "clients that ask during a reload each get their own reply, from one catalo
 
 test "clients that send vague requests together are each answered" {
   clients = ["a", "b", "c", "d"]
-  citations = List.filled(50, `{"journal":"Annual"}`).join(",")
-  answers = List.filled(50, `{"status":"available","source":"S"}`).join(",")
+  citations = List.filled(50, `{"journal":"J"}`).join(",")
+  answers = List.filled(50, `{"status":"available","source":"Vendor"}`).join(",")
   with_server(() => {
     set_clock("2027-01-07T12:00:00Z")
-    reload_config([("catalog.json", annual_catalog(101).into_bytes())])
+    reload_catalog(catalog_of_run(yearly_covers(101)))
     for client in clients { udp_connect_to(client, scenarios.port) }
     replies = simulate(only: [], () => tasks.map(clients, client => {
       send(client, `{"institution":"Northfield","citations":[` + citations + "]}")
@@ -165,7 +166,7 @@ SlowReads is Fs {
 }
 
 fn with_vendor(rows: [Text], autostart: Bool = true, read_time: Duration = 0s, scenario: fn()) {
-  (contents, file) = (vendor_catalog(), kbart_of(rows))
+  (contents, file) = (catalog_of([source_of(kbart: "v.txt")]), kbart_of(rows))
   scenarios.run(
     () => with Fs = SlowReads { delay: read_time } { main() },
     autostart: autostart,
@@ -209,10 +210,14 @@ test "the server doesn't start without a source's KBART file" {
 const check = "--check --catalog catalog.json --kbart kbart"
 
 test "--check reports on each source's file, in the catalog's order, and doesn't listen" {
-  sources = `{"name":"Z","kbart":"Z list.txt"},{"name":"Own","holdings":[]},`
-    + `{"name":"Vendor","kbart":"v.txt"},{"name":"Again","kbart":"Z list.txt","holdings":[{"journal":"Pond Life"}]}`
+  sources = [
+    source_of(kbart: "Z list.txt", name: "Z"),
+    source_of([], name: "Own"),
+    source_of(kbart: "v.txt"),
+    source_of([holding_of("Pond Life")], kbart: "Z list.txt", name: "Again"),
+  ]
   with_vendor([kbart_line("Nowhere||"), "", kbart_line(), "short"], autostart: false, () => {
-    write_file("catalog.json", vendor_catalog(sources))
+    write_file("catalog.json", catalog_of(sources))
     write_file("kbart/Z list.txt", from_2025)
     ended = run_command(check + each("", " --listen 127.0.0.1:8090"))
     expect ended.exit_code == 0 and ended.stderr == ""
@@ -258,7 +263,7 @@ test "--check reports an unlisted last volume beside the year 9999, but not besi
 
 test "--check refuses a file outside the folder, even if it's there" {
   with_vendor([], autostart: false, () => {
-    write_file("catalog.json", vendor_catalog().replace("v.txt", "../v.txt"))
+    write_file("catalog.json", catalog_of([source_of(kbart: "../v.txt")]))
     write_file("v.txt", from_2025)
     ended = run_command(check)
     expect ended.exit_code == 2 and ended.stdout == "" and ended.stderr.contains("plain name")
@@ -308,9 +313,9 @@ test "a KBART file's lines may end in CR, LF or CRLF" {
 
 test "--check names the holding whose url isn't a link" {
   url = each(`"www.v.example"`, `""`, "7")
-  source = `{"name":"Vendor","holdings":[{"journal":"Pond Life","url":` + url + "}]}"
+  source = source_of([holding_of("Pond Life", `"url":` + url)])
   with_vendor([], autostart: false, () => {
-    write_file("catalog.json", vendor_catalog(source))
+    write_file("catalog.json", catalog_of([source]))
     ended = run_command(check)
     expect ended.exit_code == 2 and ended.stderr.contains(`"sources[0].holdings[0].url": `)
   })
@@ -346,7 +351,7 @@ test "a KBART file that's replaced is taken up, and a broken one leaves the answ
 
 test "a file that a new catalog names is watched, even before it's there" {
   with_vendor([kbart_line()], () => {
-    replace_file("catalog.json", vendor_catalog().replace("v.txt", "w.txt"))
+    replace_file("catalog.json", catalog_of([source_of(kbart: "w.txt")]))
     wait(100s)  // By now, the failed reload is seldom retried.
     expect ask_for_2024() == from_vendor
     replace_file("kbart/w.txt", from_2025)
@@ -361,9 +366,7 @@ test "a file that has been emptied doesn't hold up a catalog that no longer name
     replace_file("kbart/v.txt", "")
     wait(20s)
     expect ask_for_2024() == from_vendor
-    reload_config([
-      ("catalog.json", vendor_catalog(`{"name":"Vendor","holdings":[]}`).into_bytes()),
-    ])
+    reload_catalog(catalog_of([source_of([])]))
     expect ask_for_2024() == not_held
   })
 }
@@ -401,7 +404,7 @@ test "however changes and signals are timed, the latest files end up in use" (
         }
         :name_v | :name_w => {
           named = name
-          replace_file("catalog.json", vendor_catalog().replace("v.txt", name))
+          replace_file("catalog.json", catalog_of([source_of(kbart: name)]))
         }
         :signal => reload_config([])
       }
@@ -439,7 +442,7 @@ test "a reload is served on time during a batch, whenever the files change" {
   pause = each(500ms, 1s, 2s, 3s)
   with_vendor([kbart_line()], read_time: 4s, () => {
     wait(30s + each(0s, 500ms, 3s))
-    replace_file("catalog.json", vendor_catalog().replace("Vendor", "Other"))
+    replace_file("catalog.json", catalog_of([source_of(kbart: "v.txt", name: "Other")]))
     due = Clock.now() + 9s
     reload_config([])
     while Clock.now() < due {

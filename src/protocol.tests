@@ -1,7 +1,8 @@
 import ./catalog_file
-import ./samples { annual_catalog, catalog_of, day, vendor_catalog }
-
-const demo: [u8] = embed "../demo/catalog.json"
+import ./sample_catalogs {
+  catalog_of, catalog_of_run, demo, holding_of, journal_of, source_of, yearly_covers,
+}
+import ./samples { day }
 
 fn reply(datagram: [u8]) -> Text? {
   respond(catalog_file.parse(demo), datagram, day("2027-01-07"))
@@ -121,9 +122,12 @@ test "a number is the same if it's written as a float, as a spreadsheet or a dat
 }
 
 test "an issue that the catalog numbers with a float isn't overlooked" {
-  relaunch = `{"date": "2025-03", "volume": 1, "issue": 1}`
-  known = catalog_file.parse(demo.replace(relaunch, relaunch.replace("1}", "1.0}")))
-  request = request_for([`{"journal":"Pond Life","volume":1,"issue":1}`])
+  covers: List<Text> = [
+    `{"date":"2023-03","volume":1,"issue":1}`,
+    `{"date":"2025-03","volume":1,"issue":1.0}`,
+  ]
+  known = catalog_file.parse(catalog_of_run(covers, `"to":{"date":2024}`))
+  request = request_for([`{"journal":"J","volume":1,"issue":1}`])
   expect respond(known, request, day("2027-01-07"))
     == reply_with([`{"status":"needs_detail","detail":"date"}`])
 }
@@ -186,7 +190,8 @@ test "no reply is taken for a request, even if its id looks like one" {
 
 test "the longest reply fits in a datagram" {
   name = "\u{1}".repeat(100)  // Each of its bytes takes six in JSON.
-  known = catalog_file.parse(demo.replace(`"Scholars Archive"`, json.quote(name)))
+  source = source_of([holding_of("1111-1119", `"embargo":"P6M"`)], name: name)
+  known = catalog_file.parse(catalog_of([source]))
   request = request_for(List.filled(50, `{"journal":"1111-1119","volume":8}`))
     .replace(`"q"`, json.quote(name))
   sent = try respond(known, request.pad_end(65_507), day("2027-01-07"))
@@ -194,15 +199,15 @@ test "the longest reply fits in a datagram" {
 }
 
 test "a request is vague if its citations could mean over 5,000 issues in all" {
-  known = catalog_file.parse(annual_catalog(101))
-  century = List.filled(49, `{"journal":"Annual","date":"1800/1899"}`)
+  known = catalog_file.parse(catalog_of_run(yearly_covers(101)))
+  century = List.filled(49, `{"journal":"J","date":"1800/1899"}`)
   expect not is_vague(known, request_for(century + [century[0]]))
-  expect is_vague(known, request_for(century + [`{"journal":"Annual"}`]))
+  expect is_vague(known, request_for(century + [`{"journal":"J"}`]))
 }
 
 test "a malformed citation doesn't hide the vague ones after it" {
-  known = catalog_file.parse(annual_catalog(200))
-  expect is_vague(known, request_for([`{}`] + List.filled(49, `{"journal":"Annual"}`)))
+  known = catalog_file.parse(catalog_of_run(yearly_covers(200)))
+  expect is_vague(known, request_for([`{}`] + List.filled(49, `{"journal":"J"}`)))
 }
 
 // Returns the JSON of Northfield's answer to a citation of the journal J, on 2027-01-08.
@@ -212,7 +217,7 @@ fn answer_from(file: Str, details: Str) -> Text? {
   sent.trim_prefix(`{"id":"q","answers":[`).trim_suffix("]}")
 }
 
-const available = `{"status":"available","source":"S"}`
+const available = `{"status":"available","source":"Vendor"}`
 const not_held = `{"status":"not_held"}`
 const unknown_issue = `{"status":"unknown_issue"}`
 const unknown_journal = `{"status":"unknown_journal"}`
@@ -227,7 +232,7 @@ test "a missing double issue that runs into the new year is found by either numb
     `{"date":"2021-01-11","issue":2}`,
     `{"date":"2021-12-27","issue":52}`,
   ]
-  weekly = catalog_of("J", covers, [`"missing":[{"date":"2020-12-28"}]`])
+  weekly = catalog_of_run(covers, `"missing":[{"date":"2020-12-28"}]`)
   expect answer_from(weekly, `"date":2021,"issue":52`) == needs("date")
   expect answer_from(weekly, `"date":2021,"issue":1`) == not_held
   expect answer_from(weekly, `"date":2021,"issue":"52-1"`) == not_held
@@ -240,7 +245,7 @@ test "the parts of one number don't mean each other" {
     `{"date":"2020-10-01","issue":"10/1"}`,
     `{"date":"2020-10-15","issue":"10/2"}`,
   ]
-  parts = catalog_of("J", covers, [`"missing":[{"issue":"10/2"}]`])
+  parts = catalog_of_run(covers, `"missing":[{"issue":"10/2"}]`)
   expect answer_from(parts, `"issue":"10/1"`) == available
   expect answer_from(parts, `"issue":"10/2"`) == not_held
   expect answer_from(parts, `"issue":10`) == needs("issue")
@@ -249,7 +254,7 @@ test "the parts of one number don't mean each other" {
 
 test "an issue that's written with its year is just its number" {
   covers = List.filled_by(4, at => `{"date":2020,"issue":"` + "{at + 1}" + `/2020"}`)
-  quarterly = catalog_of("J", covers, [`"missing":[{"issue":2}]`])
+  quarterly = catalog_of_run(covers, `"missing":[{"issue":2}]`)
   expect answer_from(quarterly, each(`"issue":"3/2020"`, `"issue":3`, `"issue":"3/1999"`))
     == available
   expect answer_from(quarterly, `"issue":"2/2020"`) == not_held
@@ -264,12 +269,12 @@ test "a double issue isn't overlooked, whatever joins its numbers, and with or w
   double = each("3-4/2020", "3/4/2020", "3 & 4", "3+4", "3 AND 4", "3—4", "3&4/2020")
   covers = List.filled_by(4, at => cover("2019", "issue", "{at + 1}/2019"))
     + ["1/2020", "2/2020", double].map(issue => cover("2020", "issue", issue))
-  to_2019 = catalog_of("J", covers, [`"to":{"date":2019}`])
+  to_2019 = catalog_of_run(covers, `"to":{"date":2019}`)
   expect answer_from(to_2019, each(`"issue":3`, `"date":"2019/2020","issue":4`)) == needs("date")
 
   cited = `"date":2020,"issue":` + each("3", `"3-4"`, `"3-4/2020"`)
   expect answer_from(to_2019, cited) == not_held
-  expect answer_from(catalog_of("J", covers, []), cited) == available
+  expect answer_from(catalog_of_run(covers), cited) == available
 }
 
 test "a triple issue and a falling pair with its year are read, but numbers that skip are a name" {
@@ -279,22 +284,24 @@ test "a triple issue and a falling pair with its year are read, but numbers that
     ("2020-07", "5 & 7"),
     ("2020-12", "52/1/2021"),
   ].map(((date, issue)) => cover(date, "issue", issue))
-  file = catalog_of("J", covers, [`"to":{"date":"2020-07"}`])
+  file = catalog_of_run(covers, `"to":{"date":"2020-07"}`)
   expect answer_from(file, each(`"issue":3`, `"issue":"5 & 7"`)) == available
   expect answer_from(file, each(`"issue":5`, `"issue":6`)) == unknown_issue
   expect answer_from(file, each(`"issue":52`, `"issue":"52/1"`)) == not_held
 }
 
 test "a double volume is read as a double issue is, but not with a year after it" {
-  file =
-    catalog_of("J", [cover("2019", "volume", "1 & 2"), cover("2020", "volume", "3-4/2020")], [])
+  file = catalog_of_run([cover("2019", "volume", "1 & 2"), cover("2020", "volume", "3-4/2020")])
   expect answer_from(file, each(`"volume":2`, `"volume":"3-4/2020"`)) == available
   expect answer_from(file, `"volume":3`) == unknown_issue
 }
 
 test "a Turkish title or name matches itself in capitals, but not without its other accents" {
-  file =
-    catalog_of("Türk Tıp Dergisi", [`{"date":2020}`], []).replace("Northfield", "Ege Üniversitesi")
+  file = catalog_of(
+    [source_of([holding_of("Türk Tıp Dergisi")])],
+    [journal_of("Türk Tıp Dergisi", [`{"date":2020}`])],
+    institution: "Ege Üniversitesi",
+  )
   (title, answer) = each(
     ("TÜRK TIP DERGİSİ", available),
     ("TÜRK TIP DERGISI", available),
@@ -306,10 +313,9 @@ test "a Turkish title or name matches itself in capitals, but not without its ot
 }
 
 test "titles that differ only in a Turkish i are shared, and need ISSNs" {
-  file = `{"journals":[{"titles":["Tıp"],"issns":["1111-1119"],"issues":[{"date":2020}]},`
-    + `{"titles":["Tip"],"issns":["2222-2227"],"issues":[{"date":2020}]}],`
-    + `"sources":[{"name":"Vendor","holdings":[{"journal":"1111-1119"}]}],`
-    + `"institutions":[{"name":"Northfield","sources":["Vendor"]}]}`
+  sources = [source_of([holding_of("1111-1119")])]
+  dotless = journal_of("Tıp", [`{"date":2020}`], ["1111-1119"])
+  file = catalog_of(sources, [dotless, journal_of("Tip", [`{"date":2020}`], ["2222-2227"])])
   citations = [
     `{"journal":"Tıp"}`,
     `{"journal":"Tip","issn":"1111-1119"}`,
@@ -317,10 +323,9 @@ test "titles that differ only in a Turkish i are shared, and need ISSNs" {
   ]
   expect reply_from(file, request_for(citations))
     == reply_with([needs_issn, available_from("Vendor"), not_held])
-  expect catalog_file.parse(file.replace(`"2222-2227"`, "")) fails catalog_file.Mistake {
-    place: "journals[1]",
-    ..,
-  }
+
+  without_issn = catalog_of(sources, [dotless, journal_of("Tip", [`{"date":2020}`])])
+  expect catalog_file.parse(without_issn) fails catalog_file.Mistake { place: "journals[1]", .. }
 }
 
 test "a pair of equal numbers is just that number, and an en dash in a name isn't a hyphen" {
@@ -329,7 +334,7 @@ test "a pair of equal numbers is just that number, and an en dash in a name isn'
     cover("2020-02", "issue", "2/2"),
     cover("2020-03", "issue", "Suppl-A"),
   ]
-  file = catalog_of("J", covers, [`"from":{"date":"2020-02"}`])
+  file = catalog_of_run(covers, `"from":{"date":"2020-02"}`)
   expect answer_from(file, `"issue":"2/1"`) == not_held
   expect answer_from(file, each(`"issue":"2/2"`, `"issue":2`)) == needs("date")
   expect answer_from(file, `"issue":"SUPPL—A"`) == available
@@ -364,8 +369,8 @@ test "an issn doesn't stand in for the journal" {
 }
 
 test "a title that's spelled like an ISSN isn't a listed one" {
-  file = catalog_of("J", [`{"date":2020}`], [])
-    .replace(`"journals":[`, `"journals":[{"titles":["1234-5679"]},`)
+  journals = [journal_of("1234-5679", []), journal_of("J", [`{"date":2020}`])]
+  file = catalog_of([source_of([holding_of("J")])], journals)
   expect answer_from(file, `"issn":"1234-5679"`) == available
 }
 
@@ -374,25 +379,18 @@ test "a repeated issn spoils its citation, as any other detail does" {
 }
 
 test "a shared title is as vague as the journal that its issn picks" {
-  twins = `"titles":["Annual"],"issns":["1111-1119"]},{"titles":["Annual"],"issns":["2222-2227"]`
-  known = catalog_file.parse(
-    annual_catalog(101)
-      .replace(`"titles":["Annual"]`, twins)
-      .replace(`"journal":"Annual"`, `"journal":"2222-2227"`)
-  )
-  expect is_vague(known, request_for(List.filled(50, `{"journal":"Annual","issn":"2222-2227"}`)))
-  expect not is_vague(
-    known,
-    request_for(List.filled(50, `{"journal":"Annual","issn":"1111-1119"}`)),
-  )
+  twins = [journal_of("J", [], ["1111-1119"]), journal_of("J", yearly_covers(101), ["2222-2227"])]
+  known = catalog_file.parse(catalog_of([source_of([holding_of("2222-2227")])], twins))
+  expect is_vague(known, request_for(List.filled(50, `{"journal":"J","issn":"2222-2227"}`)))
+  expect not is_vague(known, request_for(List.filled(50, `{"journal":"J","issn":"1111-1119"}`)))
 }
 
 fn annual_under(embargo: Str) -> Text {
-  catalog_of("J", [`{"date":2027}`, `{"date":2028}`], [`"embargo":` + json.quote(embargo)])
+  catalog_of_run([`{"date":2027}`, `{"date":2028}`], `"embargo":` + json.quote(embargo))
 }
 
 test "an embargo of length zero doesn't hold an annual back, though one of a day does" {
-  next_year = `{"status":"embargoed","source":"S","available_on":"2028-01-01"}`
+  next_year = `{"status":"embargoed","source":"Vendor","available_on":"2028-01-01"}`
   annual = annual_under(each("P0D", "P0M", "P0Y"))
   expect answer_from(annual, `"date":2027`) == available
   expect answer_from(annual, `"date":2028`) == next_year
@@ -418,16 +416,6 @@ fn available_from(source: Str, url: Str = "") -> Text {
   `{"status":"available","source":` + json.quote(source) + url_member(url) + "}"
 }
 
-fn held(url: Str, terms: Str = `"gaps":[]`) -> Text {
-  `{"journal":"Pond Life",` + terms + url_member(url) + "}"
-}
-
-fn source_of(name: Str, holdings: [Text]) -> Text {
-  `{"name":` + json.quote(name) + `,"holdings":[` + holdings.join(",") + "]}"
-}
-
-fn vendor_with(holdings: [Text]) -> Text { vendor_catalog(source_of("Vendor", holdings)) }
-
 test "an available answer has its holding's link, and no other status has one" {
   expect_dated(
     demo,
@@ -443,9 +431,11 @@ test "an available answer has its holding's link, and no other status has one" {
 }
 
 test "holdings that only cover a citation together give no link" {
-  file = vendor_with([
-    held("https://v.example/old", `"to":{"date":2024}`),
-    held("https://v.example/new", `"from":{"date":2025}`),
+  file = catalog_of([
+    source_of([
+      holding_of("Pond Life", `"to":{"date":2024}`, url: "https://v.example/old"),
+      holding_of("Pond Life", `"from":{"date":2025}`, url: "https://v.example/new"),
+    ]),
   ])
   expect_dated(file, "2023", available_from("Vendor", "https://v.example/old"))
   expect_dated(file, "2026", available_from("Vendor", "https://v.example/new"))
@@ -453,19 +443,22 @@ test "holdings that only cover a citation together give no link" {
 }
 
 test "the link is from the first holding that has one and serves the citation today" {
-  file = vendor_with([
-    held(""),
-    held("https://v.example/a", `"embargo":"P2Y"`),
-    held("https://v.example/b"),
+  file = catalog_of([
+    source_of([
+      holding_of("Pond Life"),
+      holding_of("Pond Life", `"embargo":"P2Y"`, url: "https://v.example/a"),
+      holding_of("Pond Life", url: "https://v.example/b"),
+    ]),
   ])
   expect_dated(file, "2025", available_from("Vendor", "https://v.example/a"))
   expect_dated(file, "2026", available_from("Vendor", "https://v.example/b"))
 }
 
 test "a source isn't preferred for its link, and doesn't lend it to another" {
-  stacks = source_of("Stacks", [held("", `"to":{"date":2024}`)])
-  vendor = source_of("Vendor", [held("http://v.example/j")])
-  file = vendor_catalog("{stacks},{vendor}").replace(`["Vendor"]`, `["Stacks","Vendor"]`)
+  file = catalog_of([
+    source_of([holding_of("Pond Life", `"to":{"date":2024}`)], name: "Stacks"),
+    source_of([holding_of("Pond Life", url: "http://v.example/j")]),
+  ])
   expect_dated(file, "2024", available_from("Stacks"))
   expect_dated(file, "2025", available_from("Vendor", "http://v.example/j"))
 }
@@ -473,7 +466,8 @@ test "a source isn't preferred for its link, and doesn't lend it to another" {
 const sign_in: Text = "https://login.example/?to=" + "a".repeat(1500)
 
 test "a long link needs padding, and is then sent whole" {
-  (file, request) = (vendor_with([held(sign_in)]), request_for([pond_life("2025")]))
+  file = catalog_of([source_of([holding_of("Pond Life", url: sign_in)])])
+  request = request_for([pond_life("2025")])
   refusal = json.decode<Reply>(try reply_from(file, request))
   expect request.size < 200 and refusal.error == :needs_padding
   expect reply_from(file, request.pad_end(try refusal.pad_to))
@@ -481,7 +475,8 @@ test "a long link needs padding, and is then sent whole" {
 }
 
 test "links that would overflow a datagram are left out, and every answer is still sent" {
-  (file, request) = (vendor_with([held(sign_in)]), request_for(List.filled(50, pond_life("2025"))))
+  file = catalog_of([source_of([holding_of("Pond Life", url: sign_in)])])
+  request = request_for(List.filled(50, pond_life("2025")))
   pad_to = try json.decode<Reply>(try reply_from(file, request)).pad_to
   sent = try reply_from(file, request.pad_end(pad_to))
   expect sent == reply_with(
@@ -502,7 +497,12 @@ test "a link is kept if it fits to the byte, and one that doesn't fit crowds out
     (-200_000, false, true),
   )
   long = start + "a".repeat(65_507 - used - spare)
-  file = vendor_with([held(long, `"to":{"date":2024}`), held(short)])
+  file = catalog_of([
+    source_of([
+      holding_of("Pond Life", `"to":{"date":2024}`, url: long),
+      holding_of("Pond Life", url: short),
+    ]),
+  ])
   expect reply_from(file, request_for([pond_life("2023"), pond_life("2026")]).pad_end(21_836))
     == reply_with([
       available_from("Vendor", if has_long { long } else { "" }),

@@ -35,25 +35,6 @@ pub fn awkward_run() -> List<Issue> {
   ])
 }
 
-// Makes a catalog of one journal, which Northfield has from the source S. `terms` are the other
-// members of that holding.
-pub fn catalog_of(title: Str, covers: [Text], terms: [Str]) -> Text {
-  `{"journals":[{"titles":["`
-    + title
-    + `"],"issues":[`
-    + covers.join(",")
-    + `]}],"sources":[{"name":"S","holdings":[{`
-    + terms.map(term => "{term},").join("")
-    + `"journal":"`
-    + title
-    + `"}]}],"institutions":[{"name":"Northfield","sources":["S"]}]}`
-}
-
-// Makes a catalog whose journal, Annual, has this many yearly issues, all open to Northfield.
-pub fn annual_catalog(size: Size) -> Text {
-  catalog_of("Annual", List.filled_by(size, at => `{"date":` + "{1800 + at}}"), [])
-}
-
 pub const kbart_columns: Text = "publication_title|print_identifier|online_identifier|"
   + "date_first_issue_online|num_first_vol_online|num_first_issue_online|"
   + "date_last_issue_online|num_last_vol_online|num_last_issue_online|embargo_info|coverage_depth"
@@ -72,14 +53,4 @@ pub fn kbart_line(
 // Makes a KBART file, with a tab for each bar.
 pub fn kbart_of(rows: [Text], columns: Str = kbart_columns) -> Text {
   "{columns}\n{rows.join("\n")}\n".replace("|", "\t")
-}
-
-const demo: [u8] = embed "../demo/catalog.json"
-
-// Makes a catalog of the demo's journals, which Northfield has from the source Vendor.
-pub fn vendor_catalog(sources: Str = `{"name":"Vendor","kbart":"v.txt"}`) -> Text {
-  demo.cut_bytes(`"sources"`).0.utf8_lossy()
-    + `"sources":[`
-    + sources
-    + `],"institutions":[{"name":"Northfield","sources":["Vendor"]}]}`
 }
