@@ -2,32 +2,32 @@ import ./catalog_file
 import ./sample_catalogs {
   catalog_of, catalog_of_run, demo, holding_of, journal_of, source_of, yearly_covers,
 }
+import ./sample_messages {
+  available, citation_of, embargoed, invalid, needs, not_held, reply_with, request_for,
+  unknown_issue, unknown_journal,
+}
 import ./samples { day }
 
-fn reply(datagram: [u8]) -> Text? {
-  respond(catalog_file.parse(demo), datagram, day("2027-01-07"))
+fn reply(datagram: [u8], file: Str = demo) -> Text? {
+  respond(catalog_file.parse(file), datagram, day("2027-01-08"))
 }
 
-fn request_for(citations: [Str]) -> Text {
-  `{"id":"q","institution":"Northfield","citations":[` + citations.join(",") + "]}"
+// Returns the one answer in the reply to one citation.
+fn answer(journal: Str, details: Str = "", file: Str = demo) -> Text? {
+  sent = try reply(request_for([citation_of(journal, details)]), file)
+  try (try sent.strip_prefix(`{"id":"q","answers":[`)).strip_suffix("]}")
 }
-
-fn reply_with(answers: [Str]) -> Text { `{"id":"q","answers":[` + answers.join(",") + "]}" }
 
 test "answers keep the order of the citations, and a bad one keeps its place" {
-  citations = [`{"journal":"Nowhere"}`, `{"volume":1}`, `{"journal":"Field Notes"}`]
-  expect reply(request_for(citations)) == reply_with([
-    `{"status":"unknown_journal"}`,
-    `{"status":"invalid","reason":"journal is needed"}`,
-    `{"status":"needs_detail","detail":"issn"}`,
-  ])
+  citations = [citation_of("Nowhere"), `{"volume":1}`, citation_of("Field Notes")]
+  expect reply(request_for(citations))
+    == reply_with([unknown_journal, invalid("journal is needed"), needs("issn")])
 }
 
 test "a request may have from 0 to 50 citations" {
-  citations = List.filled(51, `{"journal":"Nowhere"}`)
+  citations = List.filled(51, citation_of("Nowhere"))
   count = each(0, 50)
-  expect reply(request_for(citations[..count]))
-    == reply_with(List.filled(count, `{"status":"unknown_journal"}`))
+  expect reply(request_for(citations[..count])) == reply_with(List.filled(count, unknown_journal))
   expect reply(request_for(citations)) == `{"id":"q","error":"too_many_citations"}`
 }
 
@@ -51,20 +51,14 @@ test "what isn't a request gets no reply" {
   expect reply(each("", "hello", "[]", `{"citations":[`, `{"id":"q","answers":[]}`)) is none
 }
 
-fn expect_answer(citation: Str, answer: Str) {
-  expect reply(request_for([citation])) == reply_with([answer])
-}
-
 test "details that fit no issue, or contradict each other, find nothing" {
-  expect_answer(`{"journal":"Pond Life","volume":99}`, `{"status":"unknown_issue"}`)
-  expect_answer(`{"journal":"Pond Life","date":"2023","volume":"2"}`, `{"status":"unknown_issue"}`)
+  expect answer("Pond Life", `"volume":99`) == unknown_issue
+  expect answer("Pond Life", `"date":"2023","volume":"2"`) == unknown_issue
 }
 
 test "a malformed detail is reported, and not ignored" {
-  expect_answer(
-    `{"journal":"Pond Life","volume":""}`,
-    `{"status":"invalid","reason":"volume must be a number, or text that isn't blank"}`,
-  )
+  expect answer("Pond Life", `"volume":""`)
+    == invalid("volume must be a number, or text that isn't blank")
 }
 
 test "an unknown institution is refused" {
@@ -73,52 +67,28 @@ test "an unknown institution is refused" {
 }
 
 test "every name of a renamed journal finds the issues on both sides of the change" {
-  name = json.quote(each("Pond Life", "freshwater  ecology", "1234-5679", "2434561x"))
-  expect_answer(
-    `{"date":"2023","journal":` + name + "}",
-    `{"status":"available","source":"Print Stacks"}`,
-  )
-  expect_answer(
-    `{"date":"2026","journal":` + name + "}",
-    `{"status":"available","source":"Publisher Direct","url":"https://pd.example/fe"}`,
-  )
+  name = each("Pond Life", "freshwater  ecology", "1234-5679", "2434561x")
+  expect answer(name, `"date":"2023"`) == available("Print Stacks")
+  expect answer(name, `"date":"2026"`) == available("Publisher Direct", "https://pd.example/fe")
 }
 
 test "an embargoed article has a source and a date" {
-  expect_answer(
-    `{"journal":"1111-1119","volume":8}`,
-    `{"status":"embargoed","source":"Scholars Archive","available_on":"2027-06-01"}`,
-  )
+  expect answer("1111-1119", `"volume":8`) == embargoed("Scholars Archive", "2027-06-01")
 }
 
 test "a year with a gap needs the issue, which then decides it" {
-  expect_answer(
-    `{"journal":"Pond Life","date":"2024"}`,
-    `{"status":"needs_detail","detail":"issue"}`,
-  )
-  expect_answer(`{"journal":"Pond Life","date":"2024","issue":2}`, `{"status":"not_held"}`)
-  expect_answer(
-    `{"journal":"Pond Life","date":"2024","issue":4}`,
-    `{"status":"available","source":"Print Stacks"}`,
-  )
+  expect answer("Pond Life", `"date":"2024"`) == needs("issue")
+  expect answer("Pond Life", `"date":"2024","issue":2`) == not_held
+  expect answer("Pond Life", `"date":"2024","issue":4`) == available("Print Stacks")
 }
 
 test "a year may be a number, a null is unknown, and other fields are ignored" {
-  expect_answer(
-    `{"journal":"Pond Life","date":2023,"volume":null,"pages":"1-9"}`,
-    `{"status":"available","source":"Print Stacks"}`,
-  )
+  expect answer("Pond Life", `"date":2023,"volume":null,"pages":"1-9"`) == available("Print Stacks")
 }
 
 test "a number is the same if it's written as a float, as a spreadsheet or a data frame writes it" {
-  expect_answer(
-    `{"journal":"Pond Life","date":2024,"volume":2.0,"issue":4.0}`,
-    `{"status":"available","source":"Print Stacks"}`,
-  )
-  expect_answer(
-    `{"journal":"Pond Life","date":2023.0}`,
-    `{"status":"available","source":"Print Stacks"}`,
-  )
+  expect answer("Pond Life", `"date":2024,"volume":2.0,"issue":4.0`) == available("Print Stacks")
+  expect answer("Pond Life", `"date":2023.0`) == available("Print Stacks")
 }
 
 test "an issue that the catalog numbers with a float isn't overlooked" {
@@ -126,15 +96,13 @@ test "an issue that the catalog numbers with a float isn't overlooked" {
     `{"date":"2023-03","volume":1,"issue":1}`,
     `{"date":"2025-03","volume":1,"issue":1.0}`,
   ]
-  known = catalog_file.parse(catalog_of_run(covers, `"to":{"date":2024}`))
-  request = request_for([`{"journal":"J","volume":1,"issue":1}`])
-  expect respond(known, request, day("2027-01-07"))
-    == reply_with([`{"status":"needs_detail","detail":"date"}`])
+  file = catalog_of_run(covers, `"to":{"date":2024}`)
+  expect answer("J", `"volume":1,"issue":1`, file) == needs("date")
 }
 
 test "a short request for a long reply is told exactly how far to pad itself" {
   request = request_for(List.filled(50, `{}`))
-  full = reply_with(List.filled(50, `{"status":"invalid","reason":"journal is needed"}`))
+  full = reply_with(List.filled(50, invalid("journal is needed")))
   refusal = `{"id":"q","error":"needs_padding","pad_to":841}`
   expect reply(request) == refusal
   expect reply(request.pad_end(840)) == refusal
@@ -145,18 +113,18 @@ test "even the shortest request has room for a refusal" {
   expect reply(`{"citations":0}`) is some(text) and text.contains("needs_padding")
 }
 
-fn statuses_for(citations: [Str]) -> Text? {
+fn statuses_for(citations: [Text]) -> Text? {
   answers = try json.decode<Reply>(try reply(request_for(citations))).answers
   answers.map(answer => answer.status.name).join(" ")
 }
 
 test "a repeated field spoils only its own citation" {
-  citations = [`{"journal":"Pond Life","date":"2023","date":"2026"}`, `{"journal":"Nowhere"}`]
+  citations = [citation_of("Pond Life", `"date":"2023","date":"2026"`), citation_of("Nowhere")]
   expect statuses_for(citations) == "invalid unknown_journal"
 }
 
 test "an id that's too long is refused, and isn't repeated" {
-  expect reply(request_for([]).replace(`"q"`, json.quote("q".repeat(101)))) is some(text)
+  expect reply(request_for([], id: "q".repeat(101))) is some(text)
     and text.starts_with(`{"error":"bad_request","reason":"id `)
 }
 
@@ -172,12 +140,12 @@ test "a citation of any wrong shape spoils only its own answer" {
     `{"journal":"Pond Life","issue":[1]}`,
     `{"journal":"Pond Life","date":"2023-02-29"}`,
   )
-  expect statuses_for([`{"journal":"Nowhere"}`, bad, `{"journal":"Pond Life","date":2023}`])
+  expect statuses_for([citation_of("Nowhere"), bad, citation_of("Pond Life", `"date":2023`)])
     == "unknown_journal invalid available"
 }
 
 test "any JSON in a citation's place gets one answer there" (sample: json.Sample) {
-  other = `{"journal":"Nowhere"}`
+  other = citation_of("Nowhere")
   expect statuses_for([other, json.encode(sample.tree()), other]) is some(statuses)
     and statuses.words().list() is ["unknown_journal", _, "unknown_journal"]
 }
@@ -191,39 +159,22 @@ test "no reply is taken for a request, even if its id looks like one" {
 test "the longest reply fits in a datagram" {
   name = "\u{1}".repeat(100)  // Each of its bytes takes six in JSON.
   source = source_of([holding_of("1111-1119", `"embargo":"P6M"`)], name: name)
-  known = catalog_file.parse(catalog_of([source]))
-  request = request_for(List.filled(50, `{"journal":"1111-1119","volume":8}`))
-    .replace(`"q"`, json.quote(name))
-  sent = try respond(known, request.pad_end(65_507), day("2027-01-07"))
+  request = request_for(List.filled(50, citation_of("1111-1119", `"volume":8`)), id: name)
+  sent = try reply(request.pad_end(65_507), catalog_of([source]))
   expect sent.count("available_on") == 50 and sent.size <= 65_507
 }
 
 test "a request is vague if its citations could mean over 5,000 issues in all" {
   known = catalog_file.parse(catalog_of_run(yearly_covers(101)))
-  century = List.filled(49, `{"journal":"J","date":"1800/1899"}`)
+  century = List.filled(49, citation_of("J", `"date":"1800/1899"`))
   expect not is_vague(known, request_for(century + [century[0]]))
-  expect is_vague(known, request_for(century + [`{"journal":"J"}`]))
+  expect is_vague(known, request_for(century + [citation_of("J")]))
 }
 
 test "a malformed citation doesn't hide the vague ones after it" {
   known = catalog_file.parse(catalog_of_run(yearly_covers(200)))
-  expect is_vague(known, request_for([`{}`] + List.filled(49, `{"journal":"J"}`)))
+  expect is_vague(known, request_for([`{}`] + List.filled(49, citation_of("J"))))
 }
-
-// Returns the JSON of Northfield's answer to a citation of the journal J, on 2027-01-08.
-fn answer_from(file: Str, details: Str) -> Text? {
-  request = request_for([`{"journal":"J",` + details + "}"])
-  sent = try respond(catalog_file.parse(file), request, day("2027-01-08"))
-  sent.trim_prefix(`{"id":"q","answers":[`).trim_suffix("]}")
-}
-
-const available = `{"status":"available","source":"Vendor"}`
-const not_held = `{"status":"not_held"}`
-const unknown_issue = `{"status":"unknown_issue"}`
-const unknown_journal = `{"status":"unknown_journal"}`
-const needs_issn = `{"status":"needs_detail","detail":"issn"}`
-
-fn needs(detail: Str) -> Text { `{"status":"needs_detail","detail":"` + detail + `"}` }
 
 test "a missing double issue that runs into the new year is found by either number" {
   covers: List<Text> = [
@@ -233,11 +184,11 @@ test "a missing double issue that runs into the new year is found by either numb
     `{"date":"2021-12-27","issue":52}`,
   ]
   weekly = catalog_of_run(covers, `"missing":[{"date":"2020-12-28"}]`)
-  expect answer_from(weekly, `"date":2021,"issue":52`) == needs("date")
-  expect answer_from(weekly, `"date":2021,"issue":1`) == not_held
-  expect answer_from(weekly, `"date":2021,"issue":"52-1"`) == not_held
-  expect answer_from(weekly, `"date":2020,"issue":52`) == not_held
-  expect answer_from(weekly, `"date":"2021-12","issue":52`) == available
+  expect answer("J", `"date":2021,"issue":52`, weekly) == needs("date")
+  expect answer("J", `"date":2021,"issue":1`, weekly) == not_held
+  expect answer("J", `"date":2021,"issue":"52-1"`, weekly) == not_held
+  expect answer("J", `"date":2020,"issue":52`, weekly) == not_held
+  expect answer("J", `"date":"2021-12","issue":52`, weekly) == available()
 }
 
 test "the parts of one number don't mean each other" {
@@ -246,19 +197,19 @@ test "the parts of one number don't mean each other" {
     `{"date":"2020-10-15","issue":"10/2"}`,
   ]
   parts = catalog_of_run(covers, `"missing":[{"issue":"10/2"}]`)
-  expect answer_from(parts, `"issue":"10/1"`) == available
-  expect answer_from(parts, `"issue":"10/2"`) == not_held
-  expect answer_from(parts, `"issue":10`) == needs("issue")
-  expect answer_from(parts, `"issue":5`) == unknown_issue
+  expect answer("J", `"issue":"10/1"`, parts) == available()
+  expect answer("J", `"issue":"10/2"`, parts) == not_held
+  expect answer("J", `"issue":10`, parts) == needs("issue")
+  expect answer("J", `"issue":5`, parts) == unknown_issue
 }
 
 test "an issue that's written with its year is just its number" {
   covers = List.filled_by(4, at => `{"date":2020,"issue":"` + "{at + 1}" + `/2020"}`)
   quarterly = catalog_of_run(covers, `"missing":[{"issue":2}]`)
-  expect answer_from(quarterly, each(`"issue":"3/2020"`, `"issue":3`, `"issue":"3/1999"`))
-    == available
-  expect answer_from(quarterly, `"issue":"2/2020"`) == not_held
-  expect answer_from(quarterly, `"issue":77`) == unknown_issue
+  expect answer("J", each(`"issue":"3/2020"`, `"issue":3`, `"issue":"3/1999"`), quarterly)
+    == available()
+  expect answer("J", `"issue":"2/2020"`, quarterly) == not_held
+  expect answer("J", `"issue":77`, quarterly) == unknown_issue
 }
 
 fn cover(date: Str, field: Str, label: Str) -> Text {
@@ -270,11 +221,11 @@ test "a double issue isn't overlooked, whatever joins its numbers, and with or w
   covers = List.filled_by(4, at => cover("2019", "issue", "{at + 1}/2019"))
     + ["1/2020", "2/2020", double].map(issue => cover("2020", "issue", issue))
   to_2019 = catalog_of_run(covers, `"to":{"date":2019}`)
-  expect answer_from(to_2019, each(`"issue":3`, `"date":"2019/2020","issue":4`)) == needs("date")
+  expect answer("J", each(`"issue":3`, `"date":"2019/2020","issue":4`), to_2019) == needs("date")
 
   cited = `"date":2020,"issue":` + each("3", `"3-4"`, `"3-4/2020"`)
-  expect answer_from(to_2019, cited) == not_held
-  expect answer_from(catalog_of_run(covers), cited) == available
+  expect answer("J", cited, to_2019) == not_held
+  expect answer("J", cited, catalog_of_run(covers)) == available()
 }
 
 test "a triple issue and a falling pair with its year are read, but numbers that skip are a name" {
@@ -285,15 +236,15 @@ test "a triple issue and a falling pair with its year are read, but numbers that
     ("2020-12", "52/1/2021"),
   ].map(((date, issue)) => cover(date, "issue", issue))
   file = catalog_of_run(covers, `"to":{"date":"2020-07"}`)
-  expect answer_from(file, each(`"issue":3`, `"issue":"5 & 7"`)) == available
-  expect answer_from(file, each(`"issue":5`, `"issue":6`)) == unknown_issue
-  expect answer_from(file, each(`"issue":52`, `"issue":"52/1"`)) == not_held
+  expect answer("J", each(`"issue":3`, `"issue":"5 & 7"`), file) == available()
+  expect answer("J", each(`"issue":5`, `"issue":6`), file) == unknown_issue
+  expect answer("J", each(`"issue":52`, `"issue":"52/1"`), file) == not_held
 }
 
 test "a double volume is read as a double issue is, but not with a year after it" {
   file = catalog_of_run([cover("2019", "volume", "1 & 2"), cover("2020", "volume", "3-4/2020")])
-  expect answer_from(file, each(`"volume":2`, `"volume":"3-4/2020"`)) == available
-  expect answer_from(file, `"volume":3`) == unknown_issue
+  expect answer("J", each(`"volume":2`, `"volume":"3-4/2020"`), file) == available()
+  expect answer("J", `"volume":3`, file) == unknown_issue
 }
 
 test "a Turkish title or name matches itself in capitals, but not without its other accents" {
@@ -302,27 +253,23 @@ test "a Turkish title or name matches itself in capitals, but not without its ot
     [journal_of("Türk Tıp Dergisi", [`{"date":2020}`])],
     institution: "Ege Üniversitesi",
   )
-  (title, answer) = each(
-    ("TÜRK TIP DERGİSİ", available),
-    ("TÜRK TIP DERGISI", available),
-    ("türk tip dergisi", available),
+  (title, expected) = each(
+    ("TÜRK TIP DERGİSİ", available()),
+    ("TÜRK TIP DERGISI", available()),
+    ("türk tip dergisi", available()),
     ("Turk Tip Dergisi", unknown_journal),
   )
-  request = request_for([`{"journal":` + json.quote(title) + "}"])
-  expect reply_from(file, request.replace("Northfield", "EGE ÜNİVERSİTESİ")) == reply_with([answer])
+  expect reply(request_for([citation_of(title)], "EGE ÜNİVERSİTESİ"), file)
+    == reply_with([expected])
 }
 
 test "titles that differ only in a Turkish i are shared, and need ISSNs" {
   sources = [source_of([holding_of("1111-1119")])]
   dotless = journal_of("Tıp", [`{"date":2020}`], ["1111-1119"])
   file = catalog_of(sources, [dotless, journal_of("Tip", [`{"date":2020}`], ["2222-2227"])])
-  citations = [
-    `{"journal":"Tıp"}`,
-    `{"journal":"Tip","issn":"1111-1119"}`,
-    `{"journal":"Tıp","issn":"2222-2227"}`,
-  ]
-  expect reply_from(file, request_for(citations))
-    == reply_with([needs_issn, available_from("Vendor"), not_held])
+  expect answer("Tıp", file: file) == needs("issn")
+  expect answer("Tip", `"issn":"1111-1119"`, file) == available()
+  expect answer("Tıp", `"issn":"2222-2227"`, file) == not_held
 
   without_issn = catalog_of(sources, [dotless, journal_of("Tip", [`{"date":2020}`])])
   expect catalog_file.parse(without_issn) fails catalog_file.Mistake { place: "journals[1]", .. }
@@ -335,54 +282,52 @@ test "a pair of equal numbers is just that number, and an en dash in a name isn'
     cover("2020-03", "issue", "Suppl-A"),
   ]
   file = catalog_of_run(covers, `"from":{"date":"2020-02"}`)
-  expect answer_from(file, `"issue":"2/1"`) == not_held
-  expect answer_from(file, each(`"issue":"2/2"`, `"issue":2`)) == needs("date")
-  expect answer_from(file, `"issue":"SUPPL—A"`) == available
-  expect answer_from(file, `"issue":"Suppl–A"`) == unknown_issue
+  expect answer("J", `"issue":"2/1"`, file) == not_held
+  expect answer("J", each(`"issue":"2/2"`, `"issue":2`), file) == needs("date")
+  expect answer("J", `"issue":"SUPPL—A"`, file) == available()
+  expect answer("J", `"issue":"Suppl–A"`, file) == unknown_issue
 }
 
 test "an issn beside a shared title says which journal is meant" {
-  (issn, answer) = each(
+  (issn, expected) = each(
     (`"11111119"`, not_held),
     (`"1234-5679"`, unknown_journal),
     (`"n/a"`, unknown_journal),
-    (`""`, needs_issn),
-    (" null ", needs_issn),
+    (`""`, needs("issn")),
+    (" null ", needs("issn")),
   )
-  expect_answer(`{"journal":"Field Notes","volume":7,"issn":` + issn + "}", answer)
+  expect answer("Field Notes", `"volume":7,"issn":` + issn) == expected
 }
 
 test "a title isn't answered for if another journal's issn is beside it" {
-  expect_answer(`{"journal":"Pond Life","date":2025,"issn":"2222-2227"}`, unknown_journal)
+  expect answer("Pond Life", `"date":2025,"issn":"2222-2227"`) == unknown_journal
 }
 
 test "any other issn changes nothing beside a title that only one journal has had" {
   issn = each(`"2434-561X"`, `"0000-0000"`, `"n/a"`, `["1234-5679"]`, `"\ud800"`, "1e999")
-  expect_answer(
-    `{"journal":"Pond Life","date":2025,"issn":` + issn + "}",
-    `{"status":"available","source":"Publisher Direct","url":"https://pd.example/fe"}`,
-  )
+  expect answer("Pond Life", `"date":2025,"issn":` + issn)
+    == available("Publisher Direct", "https://pd.example/fe")
 }
 
 test "an issn doesn't stand in for the journal" {
-  expect_answer(`{"issn":"1234-5679"}`, `{"status":"invalid","reason":"journal is needed"}`)
+  expect reply(request_for([`{"issn":"1234-5679"}`])) == reply_with([invalid("journal is needed")])
 }
 
 test "a title that's spelled like an ISSN isn't a listed one" {
   journals = [journal_of("1234-5679", []), journal_of("J", [`{"date":2020}`])]
   file = catalog_of([source_of([holding_of("J")])], journals)
-  expect answer_from(file, `"issn":"1234-5679"`) == available
+  expect answer("J", `"issn":"1234-5679"`, file) == available()
 }
 
 test "a repeated issn spoils its citation, as any other detail does" {
-  expect statuses_for([`{"journal":"Pond Life","issn":"2222-2227","issn":null}`]) == "invalid"
+  expect statuses_for([citation_of("Pond Life", `"issn":"2222-2227","issn":null`)]) == "invalid"
 }
 
 test "a shared title is as vague as the journal that its issn picks" {
   twins = [journal_of("J", [], ["1111-1119"]), journal_of("J", yearly_covers(101), ["2222-2227"])]
   known = catalog_file.parse(catalog_of([source_of([holding_of("2222-2227")])], twins))
-  expect is_vague(known, request_for(List.filled(50, `{"journal":"J","issn":"2222-2227"}`)))
-  expect not is_vague(known, request_for(List.filled(50, `{"journal":"J","issn":"1111-1119"}`)))
+  expect is_vague(known, request_for(List.filled(50, citation_of("J", `"issn":"2222-2227"`))))
+  expect not is_vague(known, request_for(List.filled(50, citation_of("J", `"issn":"1111-1119"`))))
 }
 
 fn annual_under(embargo: Str) -> Text {
@@ -390,44 +335,20 @@ fn annual_under(embargo: Str) -> Text {
 }
 
 test "an embargo of length zero doesn't hold an annual back, though one of a day does" {
-  next_year = `{"status":"embargoed","source":"Vendor","available_on":"2028-01-01"}`
+  next_year = embargoed("Vendor", "2028-01-01")
   annual = annual_under(each("P0D", "P0M", "P0Y"))
-  expect answer_from(annual, `"date":2027`) == available
-  expect answer_from(annual, `"date":2028`) == next_year
-  expect answer_from(annual_under("P1D"), `"date":2027`) == next_year
-}
-
-fn pond_life(date: Str) -> Text { `{"journal":"Pond Life","date":` + json.quote(date) + "}" }
-
-fn reply_from(file: [u8], request: Str) -> Text? {
-  respond(catalog_file.parse(file), request, day("2027-01-08"))
-}
-
-fn expect_dated(file: [u8], date: Str, answer: Str) {
-  expect reply_from(file, request_for([pond_life(date)])) == reply_with([answer])
-}
-
-// An empty url is left out.
-fn url_member(url: Str) -> Text {
-  if url == "" { "" } else { `,"url":` + json.quote(url) }
-}
-
-fn available_from(source: Str, url: Str = "") -> Text {
-  `{"status":"available","source":` + json.quote(source) + url_member(url) + "}"
+  expect answer("J", `"date":2027`, annual) == available()
+  expect answer("J", `"date":2028`, annual) == next_year
+  expect answer("J", `"date":2027`, annual_under("P1D")) == next_year
 }
 
 test "an available answer has its holding's link, and no other status has one" {
-  expect_dated(
-    demo,
-    "2025",
-    `{"status":"available","source":"Publisher Direct","url":"https://pd.example/fe"}`,
-  )
-  expect_dated(demo, "2023", available_from("Print Stacks"))
-  expect_dated(demo, "2024", needs("issue"))
-  expect reply_from(demo, request_for([pond_life("2023")]).replace("Northfield", "Lakeside"))
-    == reply_with([
-      `{"status":"embargoed","source":"Scholars Archive","available_on":"2028-01-01"}`,
-    ])
+  expect answer("Pond Life", `"date":"2025"`)
+    == available("Publisher Direct", "https://pd.example/fe")
+  expect answer("Pond Life", `"date":"2023"`) == available("Print Stacks")
+  expect answer("Pond Life", `"date":"2024"`) == needs("issue")
+  expect reply(request_for([citation_of("Pond Life", `"date":"2023"`)], "Lakeside"))
+    == reply_with([embargoed("Scholars Archive", "2028-01-01")])
 }
 
 test "holdings that only cover a citation together give no link" {
@@ -437,9 +358,9 @@ test "holdings that only cover a citation together give no link" {
       holding_of("Pond Life", `"from":{"date":2025}`, url: "https://v.example/new"),
     ]),
   ])
-  expect_dated(file, "2023", available_from("Vendor", "https://v.example/old"))
-  expect_dated(file, "2026", available_from("Vendor", "https://v.example/new"))
-  expect_dated(file, "2024/2025", available_from("Vendor"))
+  expect answer("Pond Life", `"date":"2023"`, file) == available(url: "https://v.example/old")
+  expect answer("Pond Life", `"date":"2026"`, file) == available(url: "https://v.example/new")
+  expect answer("Pond Life", `"date":"2024/2025"`, file) == available()
 }
 
 test "the link is from the first holding that has one and serves the citation today" {
@@ -450,8 +371,8 @@ test "the link is from the first holding that has one and serves the citation to
       holding_of("Pond Life", url: "https://v.example/b"),
     ]),
   ])
-  expect_dated(file, "2025", available_from("Vendor", "https://v.example/a"))
-  expect_dated(file, "2026", available_from("Vendor", "https://v.example/b"))
+  expect answer("Pond Life", `"date":"2025"`, file) == available(url: "https://v.example/a")
+  expect answer("Pond Life", `"date":"2026"`, file) == available(url: "https://v.example/b")
 }
 
 test "a source isn't preferred for its link, and doesn't lend it to another" {
@@ -459,39 +380,37 @@ test "a source isn't preferred for its link, and doesn't lend it to another" {
     source_of([holding_of("Pond Life", `"to":{"date":2024}`)], name: "Stacks"),
     source_of([holding_of("Pond Life", url: "http://v.example/j")]),
   ])
-  expect_dated(file, "2024", available_from("Stacks"))
-  expect_dated(file, "2025", available_from("Vendor", "http://v.example/j"))
+  expect answer("Pond Life", `"date":"2024"`, file) == available("Stacks")
+  expect answer("Pond Life", `"date":"2025"`, file) == available(url: "http://v.example/j")
 }
 
 const sign_in: Text = "https://login.example/?to=" + "a".repeat(1500)
 
 test "a long link needs padding, and is then sent whole" {
   file = catalog_of([source_of([holding_of("Pond Life", url: sign_in)])])
-  request = request_for([pond_life("2025")])
-  refusal = json.decode<Reply>(try reply_from(file, request))
+  request = request_for([citation_of("Pond Life", `"date":"2025"`)])
+  refusal = json.decode<Reply>(try reply(request, file))
   expect request.size < 200 and refusal.error == :needs_padding
-  expect reply_from(file, request.pad_end(try refusal.pad_to))
-    == reply_with([available_from("Vendor", sign_in)])
+  expect reply(request.pad_end(try refusal.pad_to), file) == reply_with([available(url: sign_in)])
 }
 
 test "links that would overflow a datagram are left out, and every answer is still sent" {
   file = catalog_of([source_of([holding_of("Pond Life", url: sign_in)])])
-  request = request_for(List.filled(50, pond_life("2025")))
-  pad_to = try json.decode<Reply>(try reply_from(file, request)).pad_to
-  sent = try reply_from(file, request.pad_end(pad_to))
-  expect sent == reply_with(
-    List.filled(41, available_from("Vendor", sign_in)) + List.filled(9, available_from("Vendor"))
-  )
+  request = request_for(List.filled(50, citation_of("Pond Life", `"date":"2025"`)))
+  pad_to = try json.decode<Reply>(try reply(request, file)).pad_to
+  sent = try reply(request.pad_end(pad_to), file)
+  expect sent == reply_with(List.filled(41, available(url: sign_in)) + List.filled(9, available()))
   expect sent.size <= 65_507 and pad_to == sent.size.ceil_div(3)
 }
 
 test "a link is kept if it fits to the byte, and one that doesn't fit crowds out no other" {
   short = "https://v.example/new"
+  short_size = available(url: short).size - available().size
   start = "https://v.example/" + each("", "é", `"`, "\u{1}").repeat(1000)
-  used = reply_with([available_from("Vendor", start), available_from("Vendor")]).size
+  used = reply_with([available(url: start), available()]).size
   (spare, has_long, has_short) = each(
-    (url_member(short).size, true, true),
-    (url_member(short).size - 1, true, false),
+    (short_size, true, true),
+    (short_size - 1, true, false),
     (0, true, false),
     (-1, false, true),
     (-200_000, false, true),
@@ -503,9 +422,12 @@ test "a link is kept if it fits to the byte, and one that doesn't fit crowds out
       holding_of("Pond Life", url: short),
     ]),
   ])
-  expect reply_from(file, request_for([pond_life("2023"), pond_life("2026")]).pad_end(21_836))
-    == reply_with([
-      available_from("Vendor", if has_long { long } else { "" }),
-      available_from("Vendor", if has_short { short } else { "" }),
-    ])
+  request = request_for([
+    citation_of("Pond Life", `"date":"2023"`),
+    citation_of("Pond Life", `"date":"2026"`),
+  ])
+  expect reply(request.pad_end(21_836), file) == reply_with([
+    available(url: if has_long { long } else { "" }),
+    available(url: if has_short { short } else { "" }),
+  ])
 }
