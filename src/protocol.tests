@@ -18,6 +18,13 @@ fn answer(journal: Str, details: Str = "", file: Str = demo) -> Text? {
   try (try sent.strip_prefix(`{"id":"q","answers":[`)).strip_suffix("]}")
 }
 
+fn statuses_for(citations: [Text]) -> Text? {
+  answers = try json.decode<Reply>(try reply(request_for(citations))).answers
+  answers.map(answer => answer.status.name).join(" ")
+}
+
+// Requests, and which are refused.
+
 test "answers keep the order of the citations, and a bad one keeps its place" {
   citations = [citation_of("Nowhere"), `{"volume":1}`, citation_of("Field Notes")]
   expect reply(request_for(citations))
@@ -29,6 +36,11 @@ test "a request may have from 0 to 50 citations" {
   count = each(0, 50)
   expect reply(request_for(citations[..count])) == reply_with(List.filled(count, unknown_journal))
   expect reply(request_for(citations)) == `{"id":"q","error":"too_many_citations"}`
+}
+
+test "an unknown institution is refused" {
+  expect reply(`{"id":"q","institution":"Nowhere","citations":[]}`)
+    == `{"id":"q","error":"unknown_institution"}`
 }
 
 test "a bad request is refused with its id" {
@@ -47,40 +59,22 @@ test "citations are refused for the same reason just if they aren't a list" (sam
   expect (sent == refusal) == (sample is not :list(_))
 }
 
+test "an id that's too long is refused, and isn't repeated" {
+  expect reply(request_for([], id: "q".repeat(101))) is some(text)
+    and text.starts_with(`{"error":"bad_request","reason":"id `)
+}
+
 test "what isn't a request gets no reply" {
   expect reply(each("", "hello", "[]", `{"citations":[`, `{"id":"q","answers":[]}`)) is none
 }
 
-test "details that fit no issue, or contradict each other, find nothing" {
-  expect answer("Pond Life", `"volume":99`) == unknown_issue
-  expect answer("Pond Life", `"date":"2023","volume":"2"`) == unknown_issue
+test "no reply is taken for a request, even if its id looks like one" {
+  id = json.quote(`","citations":[],"x":"`)
+  rest = each(`"Northfield","citations":[{}]}`, `"Nowhere","citations":[]}`, `1,"citations":[]}`)
+  expect reply(`{"id":` + id + `,"institution":` + rest) is some(sent) and reply(sent) is none
 }
 
-test "a malformed detail is reported, and not ignored" {
-  expect answer("Pond Life", `"volume":""`)
-    == invalid("volume must be a number, or text that isn't blank")
-}
-
-test "an unknown institution is refused" {
-  expect reply(`{"id":"q","institution":"Nowhere","citations":[]}`)
-    == `{"id":"q","error":"unknown_institution"}`
-}
-
-test "every name of a renamed journal finds the issues on both sides of the change" {
-  name = each("Pond Life", "freshwater  ecology", "1234-5679", "2434561x")
-  expect answer(name, `"date":"2023"`) == available("Print Stacks")
-  expect answer(name, `"date":"2026"`) == available("Publisher Direct", "https://pd.example/fe")
-}
-
-test "an embargoed article has a source and a date" {
-  expect answer("1111-1119", `"volume":8`) == embargoed("Scholars Archive", "2027-06-01")
-}
-
-test "a year with a gap needs the issue, which then decides it" {
-  expect answer("Pond Life", `"date":"2024"`) == needs("issue")
-  expect answer("Pond Life", `"date":"2024","issue":2`) == not_held
-  expect answer("Pond Life", `"date":"2024","issue":4`) == available("Print Stacks")
-}
+// Reading a citation.
 
 test "a year may be a number, a null is unknown, and other fields are ignored" {
   expect answer("Pond Life", `"date":2023,"volume":null,"pages":"1-9"`) == available("Print Stacks")
@@ -91,31 +85,9 @@ test "a number is the same if it's written as a float, as a spreadsheet or a dat
   expect answer("Pond Life", `"date":2023.0`) == available("Print Stacks")
 }
 
-test "an issue that the catalog numbers with a float isn't overlooked" {
-  covers: List<Text> = [
-    `{"date":"2023-03","volume":1,"issue":1}`,
-    `{"date":"2025-03","volume":1,"issue":1.0}`,
-  ]
-  file = catalog_of_run(covers, `"to":{"date":2024}`)
-  expect answer("J", `"volume":1,"issue":1`, file) == needs("date")
-}
-
-test "a short request for a long reply is told exactly how far to pad itself" {
-  request = request_for(List.filled(50, `{}`))
-  full = reply_with(List.filled(50, invalid("journal is needed")))
-  refusal = `{"id":"q","error":"needs_padding","pad_to":841}`
-  expect reply(request) == refusal
-  expect reply(request.pad_end(840)) == refusal
-  expect reply(request.pad_end(841)) == full
-}
-
-test "even the shortest request has room for a refusal" {
-  expect reply(`{"citations":0}`) is some(text) and text.contains("needs_padding")
-}
-
-fn statuses_for(citations: [Text]) -> Text? {
-  answers = try json.decode<Reply>(try reply(request_for(citations))).answers
-  answers.map(answer => answer.status.name).join(" ")
+test "a malformed detail is reported, and not ignored" {
+  expect answer("Pond Life", `"volume":""`)
+    == invalid("volume must be a number, or text that isn't blank")
 }
 
 test "a repeated field spoils only its own citation" {
@@ -123,9 +95,12 @@ test "a repeated field spoils only its own citation" {
   expect statuses_for(citations) == "invalid unknown_journal"
 }
 
-test "an id that's too long is refused, and isn't repeated" {
-  expect reply(request_for([], id: "q".repeat(101))) is some(text)
-    and text.starts_with(`{"error":"bad_request","reason":"id `)
+test "a repeated issn spoils its citation, as any other detail does" {
+  expect statuses_for([citation_of("Pond Life", `"issn":"2222-2227","issn":null`)]) == "invalid"
+}
+
+test "an issn doesn't stand in for the journal" {
+  expect reply(request_for([`{"issn":"1234-5679"}`])) == reply_with([invalid("journal is needed")])
 }
 
 test "a citation of any wrong shape spoils only its own answer" {
@@ -150,30 +125,89 @@ test "any JSON in a citation's place gets one answer there" (sample: json.Sample
     and statuses.words().list() is ["unknown_journal", _, "unknown_journal"]
 }
 
-test "no reply is taken for a request, even if its id looks like one" {
-  id = json.quote(`","citations":[],"x":"`)
-  rest = each(`"Northfield","citations":[{}]}`, `"Nowhere","citations":[]}`, `1,"citations":[]}`)
-  expect reply(`{"id":` + id + `,"institution":` + rest) is some(sent) and reply(sent) is none
+// Finding the journal.
+
+test "every name of a renamed journal finds the issues on both sides of the change" {
+  name = each("Pond Life", "freshwater  ecology", "1234-5679", "2434561x")
+  expect answer(name, `"date":"2023"`) == available("Print Stacks")
+  expect answer(name, `"date":"2026"`) == available("Publisher Direct", "https://pd.example/fe")
 }
 
-test "the longest reply fits in a datagram" {
-  name = "\u{1}".repeat(100)  // Each of its bytes takes six in JSON.
-  source = source_of([holding_of("1111-1119", `"embargo":"P6M"`)], name: name)
-  request = request_for(List.filled(50, citation_of("1111-1119", `"volume":8`)), id: name)
-  sent = try reply(request.pad_end(65_507), catalog_of([source]))
-  expect sent.count("available_on") == 50 and sent.size <= 65_507
+test "a Turkish title or name matches itself in capitals, but not without its other accents" {
+  file = catalog_of(
+    [source_of([holding_of("Türk Tıp Dergisi")])],
+    [journal_of("Türk Tıp Dergisi", [`{"date":2020}`])],
+    institution: "Ege Üniversitesi",
+  )
+  (title, expected) = each(
+    ("TÜRK TIP DERGİSİ", available()),
+    ("TÜRK TIP DERGISI", available()),
+    ("türk tip dergisi", available()),
+    ("Turk Tip Dergisi", unknown_journal),
+  )
+  expect reply(request_for([citation_of(title)], "EGE ÜNİVERSİTESİ"), file)
+    == reply_with([expected])
 }
 
-test "a request is vague if its citations could mean over 5,000 issues in all" {
-  known = catalog_file.parse(catalog_of_run(yearly_covers(101)))
-  century = List.filled(49, citation_of("J", `"date":"1800/1899"`))
-  expect not is_vague(known, request_for(century + [century[0]]))
-  expect is_vague(known, request_for(century + [citation_of("J")]))
+test "titles that differ only in a Turkish i are shared, and need ISSNs" {
+  sources = [source_of([holding_of("1111-1119")])]
+  dotless = journal_of("Tıp", [`{"date":2020}`], ["1111-1119"])
+  file = catalog_of(sources, [dotless, journal_of("Tip", [`{"date":2020}`], ["2222-2227"])])
+  expect answer("Tıp", file: file) == needs("issn")
+  expect answer("Tip", `"issn":"1111-1119"`, file) == available()
+  expect answer("Tıp", `"issn":"2222-2227"`, file) == not_held
+
+  without_issn = catalog_of(sources, [dotless, journal_of("Tip", [`{"date":2020}`])])
+  expect catalog_file.parse(without_issn) fails catalog_file.Mistake { place: "journals[1]", .. }
 }
 
-test "a malformed citation doesn't hide the vague ones after it" {
-  known = catalog_file.parse(catalog_of_run(yearly_covers(200)))
-  expect is_vague(known, request_for([`{}`] + List.filled(49, citation_of("J"))))
+test "an issn beside a shared title says which journal is meant" {
+  (issn, expected) = each(
+    (`"11111119"`, not_held),
+    (`"1234-5679"`, unknown_journal),
+    (`"n/a"`, unknown_journal),
+    (`""`, needs("issn")),
+    (" null ", needs("issn")),
+  )
+  expect answer("Field Notes", `"volume":7,"issn":` + issn) == expected
+}
+
+test "a title isn't answered for if another journal's issn is beside it" {
+  expect answer("Pond Life", `"date":2025,"issn":"2222-2227"`) == unknown_journal
+}
+
+test "any other issn changes nothing beside a title that only one journal has had" {
+  issn = each(`"2434-561X"`, `"0000-0000"`, `"n/a"`, `["1234-5679"]`, `"\ud800"`, "1e999")
+  expect answer("Pond Life", `"date":2025,"issn":` + issn)
+    == available("Publisher Direct", "https://pd.example/fe")
+}
+
+test "a title that's spelled like an ISSN isn't a listed one" {
+  journals = [journal_of("1234-5679", []), journal_of("J", [`{"date":2020}`])]
+  file = catalog_of([source_of([holding_of("J")])], journals)
+  expect answer("J", `"issn":"1234-5679"`, file) == available()
+}
+
+// Finding the issues.
+
+test "details that fit no issue, or contradict each other, find nothing" {
+  expect answer("Pond Life", `"volume":99`) == unknown_issue
+  expect answer("Pond Life", `"date":"2023","volume":"2"`) == unknown_issue
+}
+
+test "a year with a gap needs the issue, which then decides it" {
+  expect answer("Pond Life", `"date":"2024"`) == needs("issue")
+  expect answer("Pond Life", `"date":"2024","issue":2`) == not_held
+  expect answer("Pond Life", `"date":"2024","issue":4`) == available("Print Stacks")
+}
+
+test "an issue that the catalog numbers with a float isn't overlooked" {
+  covers: List<Text> = [
+    `{"date":"2023-03","volume":1,"issue":1}`,
+    `{"date":"2025-03","volume":1,"issue":1.0}`,
+  ]
+  file = catalog_of_run(covers, `"to":{"date":2024}`)
+  expect answer("J", `"volume":1,"issue":1`, file) == needs("date")
 }
 
 test "a missing double issue that runs into the new year is found by either number" {
@@ -247,34 +281,6 @@ test "a double volume is read as a double issue is, but not with a year after it
   expect answer("J", `"volume":3`, file) == unknown_issue
 }
 
-test "a Turkish title or name matches itself in capitals, but not without its other accents" {
-  file = catalog_of(
-    [source_of([holding_of("Türk Tıp Dergisi")])],
-    [journal_of("Türk Tıp Dergisi", [`{"date":2020}`])],
-    institution: "Ege Üniversitesi",
-  )
-  (title, expected) = each(
-    ("TÜRK TIP DERGİSİ", available()),
-    ("TÜRK TIP DERGISI", available()),
-    ("türk tip dergisi", available()),
-    ("Turk Tip Dergisi", unknown_journal),
-  )
-  expect reply(request_for([citation_of(title)], "EGE ÜNİVERSİTESİ"), file)
-    == reply_with([expected])
-}
-
-test "titles that differ only in a Turkish i are shared, and need ISSNs" {
-  sources = [source_of([holding_of("1111-1119")])]
-  dotless = journal_of("Tıp", [`{"date":2020}`], ["1111-1119"])
-  file = catalog_of(sources, [dotless, journal_of("Tip", [`{"date":2020}`], ["2222-2227"])])
-  expect answer("Tıp", file: file) == needs("issn")
-  expect answer("Tip", `"issn":"1111-1119"`, file) == available()
-  expect answer("Tıp", `"issn":"2222-2227"`, file) == not_held
-
-  without_issn = catalog_of(sources, [dotless, journal_of("Tip", [`{"date":2020}`])])
-  expect catalog_file.parse(without_issn) fails catalog_file.Mistake { place: "journals[1]", .. }
-}
-
 test "a pair of equal numbers is just that number, and an en dash in a name isn't a hyphen" {
   covers = [
     cover("2020-01", "issue", "2/1"),
@@ -288,46 +294,10 @@ test "a pair of equal numbers is just that number, and an en dash in a name isn'
   expect answer("J", `"issue":"Suppl–A"`, file) == unknown_issue
 }
 
-test "an issn beside a shared title says which journal is meant" {
-  (issn, expected) = each(
-    (`"11111119"`, not_held),
-    (`"1234-5679"`, unknown_journal),
-    (`"n/a"`, unknown_journal),
-    (`""`, needs("issn")),
-    (" null ", needs("issn")),
-  )
-  expect answer("Field Notes", `"volume":7,"issn":` + issn) == expected
-}
+// Embargoes.
 
-test "a title isn't answered for if another journal's issn is beside it" {
-  expect answer("Pond Life", `"date":2025,"issn":"2222-2227"`) == unknown_journal
-}
-
-test "any other issn changes nothing beside a title that only one journal has had" {
-  issn = each(`"2434-561X"`, `"0000-0000"`, `"n/a"`, `["1234-5679"]`, `"\ud800"`, "1e999")
-  expect answer("Pond Life", `"date":2025,"issn":` + issn)
-    == available("Publisher Direct", "https://pd.example/fe")
-}
-
-test "an issn doesn't stand in for the journal" {
-  expect reply(request_for([`{"issn":"1234-5679"}`])) == reply_with([invalid("journal is needed")])
-}
-
-test "a title that's spelled like an ISSN isn't a listed one" {
-  journals = [journal_of("1234-5679", []), journal_of("J", [`{"date":2020}`])]
-  file = catalog_of([source_of([holding_of("J")])], journals)
-  expect answer("J", `"issn":"1234-5679"`, file) == available()
-}
-
-test "a repeated issn spoils its citation, as any other detail does" {
-  expect statuses_for([citation_of("Pond Life", `"issn":"2222-2227","issn":null`)]) == "invalid"
-}
-
-test "a shared title is as vague as the journal that its issn picks" {
-  twins = [journal_of("J", [], ["1111-1119"]), journal_of("J", yearly_covers(101), ["2222-2227"])]
-  known = catalog_file.parse(catalog_of([source_of([holding_of("2222-2227")])], twins))
-  expect is_vague(known, request_for(List.filled(50, citation_of("J", `"issn":"2222-2227"`))))
-  expect not is_vague(known, request_for(List.filled(50, citation_of("J", `"issn":"1111-1119"`))))
+test "an embargoed article has a source and a date" {
+  expect answer("1111-1119", `"volume":8`) == embargoed("Scholars Archive", "2027-06-01")
 }
 
 fn annual_under(embargo: Str) -> Text {
@@ -341,6 +311,8 @@ test "an embargo of length zero doesn't hold an annual back, though one of a day
   expect answer("J", `"date":2028`, annual) == next_year
   expect answer("J", `"date":2027`, annual_under("P1D")) == next_year
 }
+
+// Links.
 
 test "an available answer has its holding's link, and no other status has one" {
   expect answer("Pond Life", `"date":"2025"`)
@@ -382,6 +354,29 @@ test "a source isn't preferred for its link, and doesn't lend it to another" {
   ])
   expect answer("Pond Life", `"date":"2024"`, file) == available("Stacks")
   expect answer("Pond Life", `"date":"2025"`, file) == available(url: "http://v.example/j")
+}
+
+// The size of a reply.
+
+test "a short request for a long reply is told exactly how far to pad itself" {
+  request = request_for(List.filled(50, `{}`))
+  full = reply_with(List.filled(50, invalid("journal is needed")))
+  refusal = `{"id":"q","error":"needs_padding","pad_to":841}`
+  expect reply(request) == refusal
+  expect reply(request.pad_end(840)) == refusal
+  expect reply(request.pad_end(841)) == full
+}
+
+test "even the shortest request has room for a refusal" {
+  expect reply(`{"citations":0}`) is some(text) and text.contains("needs_padding")
+}
+
+test "the longest reply fits in a datagram" {
+  name = "\u{1}".repeat(100)  // Each of its bytes takes six in JSON.
+  source = source_of([holding_of("1111-1119", `"embargo":"P6M"`)], name: name)
+  request = request_for(List.filled(50, citation_of("1111-1119", `"volume":8`)), id: name)
+  sent = try reply(request.pad_end(65_507), catalog_of([source]))
+  expect sent.count("available_on") == 50 and sent.size <= 65_507
 }
 
 const sign_in: Text = "https://login.example/?to=" + "a".repeat(1500)
@@ -430,4 +425,25 @@ test "a link is kept if it fits to the byte, and one that doesn't fit crowds out
     available(url: if has_long { long } else { "" }),
     available(url: if has_short { short } else { "" }),
   ])
+}
+
+// Vague requests.
+
+test "a request is vague if its citations could mean over 5,000 issues in all" {
+  known = catalog_file.parse(catalog_of_run(yearly_covers(101)))
+  century = List.filled(49, citation_of("J", `"date":"1800/1899"`))
+  expect not is_vague(known, request_for(century + [century[0]]))
+  expect is_vague(known, request_for(century + [citation_of("J")]))
+}
+
+test "a malformed citation doesn't hide the vague ones after it" {
+  known = catalog_file.parse(catalog_of_run(yearly_covers(200)))
+  expect is_vague(known, request_for([`{}`] + List.filled(49, citation_of("J"))))
+}
+
+test "a shared title is as vague as the journal that its issn picks" {
+  twins = [journal_of("J", [], ["1111-1119"]), journal_of("J", yearly_covers(101), ["2222-2227"])]
+  known = catalog_file.parse(catalog_of([source_of([holding_of("2222-2227")])], twins))
+  expect is_vague(known, request_for(List.filled(50, citation_of("J", `"issn":"2222-2227"`))))
+  expect not is_vague(known, request_for(List.filled(50, citation_of("J", `"issn":"1111-1119"`))))
 }
