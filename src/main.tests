@@ -5,143 +5,42 @@ import server/scenarios {
 }
 import system
 import ./sample_catalogs { catalog_of, catalog_of_run, demo, holding_of, source_of, yearly_covers }
+import ./sample_messages {
+  answer_in, available, citation_of, embargoed, not_held, reply_with, request_for, unknown_journal,
+}
 import ./samples { kbart_columns, kbart_line, kbart_of }
 
 with scenarios
 
-fn with_server(scenario: fn()) {
+// The server is given --kbart only if there's a `v_txt`.
+data Files { catalog: Text, v_txt: Text? = none }
+
+const demo_files: Files = Files { catalog: demo }
+
+fn vendor_files(rows: [Text]) -> Files {
+  Files { catalog: catalog_of([source_of(kbart: "v.txt")]), v_txt: kbart_of(rows) }
+}
+
+// Runs a scenario on 2027-01-08. With `autostart`, the server is up, and has the client "page".
+fn with_server(given: Files, autostart: Bool = true, read_time: Duration = 0s, scenario: fn()) {
+  var arguments: List<Str> = ["--listen", "127.0.0.1:8090", "--catalog", "catalog.json"]
+  var files: List<(Str, [u8])> = [("catalog.json", given.catalog.bytes)]
+  if given.v_txt is some(file) {
+    arguments.extend(["--kbart", "kbart"])
+    files.push(("kbart/v.txt", file.bytes))
+  }
+
   scenarios.run(
-    main,
-    settings: ["--listen", "127.0.0.1:8090", "--catalog", "catalog.json"],
-    files: [("catalog.json", demo)],
+    () => with Fs = SlowReads { delay: read_time } { main() },
+    autostart: autostart,
+    settings: arguments,
+    files: files,
     () => {
-      udp_connect_to("page", scenarios.port)
+      set_clock("2027-01-08T12:00:00Z")
+      if autostart { udp_connect_to("page", scenarios.port) }
       scenario()
     },
   )
-}
-
-// Sends a datagram, and returns the reply, or "" if there's none within a second.
-fn send(client: Str, datagram: [u8]) -> Text {
-  write_bytes(client, datagram, 1s).bytes().utf8_lossy()
-}
-
-test "a request is answered, even after a datagram that wasn't one" {
-  with_server(() => {
-    expect send("page", "hello") == ""
-    expect send("page", `{"institution":"Lakeside","citations":[{"journal":"Nowhere"}]}`)
-      == `{"answers":[{"status":"unknown_journal"}]}`
-  })
-}
-
-test "a request that repeats its id or citations, or isn't UTF-8, gets no reply" {
-  members = `"institution":"Northfield","citations":[]}`
-  with_server(() => {
-    expect send("page", `{"id":"a","id":"b",` + members) == ""
-    expect send("page", `{"citations":[],` + members) == ""
-    expect send("page", concat([`{"note":"`, [0xe9], `",`, members])) == ""
-    expect send("page", `{` + members) == `{"answers":[]}`
-  })
-}
-
-test "a second server on the same address exits with 1, and the first still answers" {
-  with_server(() => {
-    ended = run_command("--listen 127.0.0.1:8090 --catalog catalog.json")
-    expect ended.exit_code == 1 and ended.stdout == "" and ended.stderr.contains("in use")
-    expect send("page", `{"institution":"Northfield","citations":[]}`) == `{"answers":[]}`
-  })
-}
-
-test "the server doesn't start without a sound catalog" {
-  scenarios.run(main, autostart: false, files: [("bad.json", "[")], () => {
-    ended = run_command("--listen 127.0.0.1:8090 --catalog {each("bad.json", "absent.json")}")
-    expect ended.exit_code == 2 and ended.stderr.contains("can't load the catalog")
-  })
-}
-
-test "SIGTERM stops the server cleanly" {
-  with_server(() => {
-    since = checkpoint()
-    send_sigterm()
-    expect since.exit_codes() == [0] and checkpoint().at - since.at < 1000
-  })
-}
-
-fn set_clock(timestamp: Str) {
-  move_clock((time.parse(timestamp) else panic("that isn't a timestamp")) - Clock.now())
-}
-
-test "an embargo lifts at midnight UTC, while the server runs" {
-  request = `{"institution":"Lakeside","citations":[{"journal":"1111-1119","volume":8}]}`
-  with_server(() => {
-    set_clock("2027-05-31T23:59:50Z")
-    expect send("page", request).contains(`"available_on":"2027-06-01"`)
-    move_clock(10s)
-    expect send("page", request)
-      == `{"answers":[{"status":"available","source":"Scholars Archive"}]}`
-  })
-}
-
-// Asks twice about an issue that the demo's Print Stacks has. The request's id is the client's
-// name.
-fn ask_twice(client: Str) -> Text {
-  citation = `{"journal":"Pond Life","date":"2023"}`
-  send(
-    client,
-    `{"id":"` + client + `","institution":"Northfield","citations":[` + "{citation},{citation}]}",
-  )
-}
-
-fn available_twice(client: Str, source: Str) -> Text {
-  answer = `{"status":"available","source":"` + source + `"}`
-  `{"id":"` + client + `","answers":[` + "{answer},{answer}]}"
-}
-
-fn reload_catalog(contents: Str) { reload_config([("catalog.json", contents.bytes)]) }
-
-fn move_to_annex() {
-  reload_catalog(catalog_of([source_of([holding_of("Pond Life")], name: "Annex")]))
-}
-
-test "a new catalog is taken up, and a broken one leaves the last good one in use" {
-  with_server(() => {
-    set_clock("2027-01-07T12:00:00Z")
-    reload_catalog(demo[..demo.size / 2])
-    expect ask_twice("page") == available_twice("page", "Print Stacks")
-    move_to_annex()
-    expect ask_twice("page") == available_twice("page", "Annex")
-  })
-}
-
-test "clients that ask during a reload each get their own reply, from one catalog" {
-  clients = ["a", "b", "c"]
-  with_server(() => {
-    set_clock("2027-01-07T12:00:00Z")
-    for client in clients { udp_connect_to(client, scenarios.port) }
-    (replies, _) = simulate(
-      only: [],
-      () => tasks.all(() => tasks.map(clients, client => ask_twice(client)), move_to_annex),
-    )
-    for at, client in clients {
-      expect ["Print Stacks", "Annex"].any(source => replies[at] == available_twice(client, source))
-    }
-  })
-}
-
-test "clients that send vague requests together are each answered" {
-  clients = ["a", "b", "c", "d"]
-  citations = List.filled(50, `{"journal":"J"}`).join(",")
-  answers = List.filled(50, `{"status":"available","source":"Vendor"}`).join(",")
-  with_server(() => {
-    set_clock("2027-01-07T12:00:00Z")
-    reload_catalog(catalog_of_run(yearly_covers(101)))
-    for client in clients { udp_connect_to(client, scenarios.port) }
-    replies = simulate(only: [], () => tasks.map(clients, client => {
-      send(client, `{"institution":"Northfield","citations":[` + citations + "]}")
-    }))
-
-    expect replies.all(reply => reply == `{"answers":[` + answers + "]}")
-  })
 }
 
 // Work takes no time in a scene, so this is what makes a load last. It delays each file's contents.
@@ -165,35 +64,128 @@ SlowReads is Fs {
   }
 }
 
-fn with_vendor(rows: [Text], autostart: Bool = true, read_time: Duration = 0s, scenario: fn()) {
-  (contents, file) = (catalog_of([source_of(kbart: "v.txt")]), kbart_of(rows))
-  scenarios.run(
-    () => with Fs = SlowReads { delay: read_time } { main() },
-    autostart: autostart,
-    settings: ["--listen", "127.0.0.1:8090", "--catalog", "catalog.json", "--kbart", "kbart"],
-    files: [("catalog.json", contents.bytes), ("kbart/v.txt", file.bytes)],
-    () => {
-      set_clock("2027-01-08T12:00:00Z")
-      if autostart { udp_connect_to("page", scenarios.port) }
-      scenario()
-    },
-  )
+fn set_clock(timestamp: Str) {
+  move_clock((time.parse(timestamp) else panic("that isn't a timestamp")) - Clock.now())
 }
 
-const from_vendor = `{"answers":[{"status":"available","source":"Vendor"}]}`
-const not_held = `{"answers":[{"status":"not_held"}]}`
+// Sends a datagram, and returns the reply, or "" if there's none within a second.
+fn send(client: Str, datagram: [u8]) -> Text {
+  write_bytes(client, datagram, 1s).bytes().utf8_lossy()
+}
 
-fn ask_for_2024() -> Text {
-  send("page", `{"institution":"Northfield","citations":[{"journal":"Pond Life","date":2024}]}`)
+test "a request is answered, even after a datagram that wasn't one" {
+  with_server(demo_files, () => {
+    expect send("page", "hello") == ""
+    expect send("page", request_for([citation_of("Nowhere")], "Lakeside"))
+      == reply_with([unknown_journal])
+  })
+}
+
+test "a request that repeats its id or citations, or isn't UTF-8, gets no reply" {
+  members = `"institution":"Northfield","citations":[]}`
+  with_server(demo_files, () => {
+    expect send("page", `{"id":"a","id":"b",` + members) == ""
+    expect send("page", `{"citations":[],` + members) == ""
+    expect send("page", concat([`{"note":"`, [0xe9], `",`, members])) == ""
+    expect send("page", `{` + members) == `{"answers":[]}`
+  })
+}
+
+test "a second server on the same address exits with 1, and the first still answers" {
+  with_server(demo_files, () => {
+    ended = run_command("--listen 127.0.0.1:8090 --catalog catalog.json")
+    expect ended.exit_code == 1 and ended.stdout == "" and ended.stderr.contains("in use")
+    expect send("page", request_for([])) == reply_with([])
+  })
+}
+
+test "the server doesn't start without a sound catalog" {
+  with_server(Files { catalog: "[" }, autostart: false, () => {
+    ended = run_command("--listen 127.0.0.1:8090 --catalog {each("catalog.json", "absent.json")}")
+    expect ended.exit_code == 2 and ended.stderr.contains("can't load the catalog")
+  })
+}
+
+test "SIGTERM stops the server cleanly" {
+  with_server(demo_files, () => {
+    since = checkpoint()
+    send_sigterm()
+    expect since.exit_codes() == [0] and checkpoint().at - since.at < 1000
+  })
+}
+
+test "an embargo lifts at midnight UTC, while the server runs" {
+  request = request_for([citation_of("1111-1119", `"volume":8`)], "Lakeside")
+  with_server(demo_files, () => {
+    set_clock("2027-05-31T23:59:50Z")
+    expect send("page", request) == reply_with([embargoed("Scholars Archive", "2027-06-01")])
+    move_clock(10s)
+    expect send("page", request) == reply_with([available("Scholars Archive")])
+  })
+}
+
+// Asks twice about an issue that the demo's Print Stacks has. The request's id is the client's
+// name.
+fn ask_twice(client: Str) -> Text {
+  send(client, request_for(List.filled(2, citation_of("Pond Life", `"date":"2023"`)), id: client))
+}
+
+fn available_twice(client: Str, source: Str) -> Text {
+  reply_with(List.filled(2, available(source)), id: client)
+}
+
+fn reload_catalog(contents: Str) { reload_config([("catalog.json", contents.bytes)]) }
+
+fn move_to_annex() {
+  reload_catalog(catalog_of([source_of([holding_of("Pond Life")], name: "Annex")]))
+}
+
+test "a new catalog is taken up, and a broken one leaves the last good one in use" {
+  with_server(demo_files, () => {
+    reload_catalog(demo[..demo.size / 2])
+    expect ask_twice("page") == available_twice("page", "Print Stacks")
+    move_to_annex()
+    expect ask_twice("page") == available_twice("page", "Annex")
+  })
+}
+
+test "clients that ask during a reload each get their own reply, from one catalog" {
+  clients = ["a", "b", "c"]
+  with_server(demo_files, () => {
+    for client in clients { udp_connect_to(client, scenarios.port) }
+    (replies, _) = simulate(
+      only: [],
+      () => tasks.all(() => tasks.map(clients, client => ask_twice(client)), move_to_annex),
+    )
+    for at, client in clients {
+      expect ["Print Stacks", "Annex"].any(source => replies[at] == available_twice(client, source))
+    }
+  })
+}
+
+test "clients that send vague requests together are each answered" {
+  clients = ["a", "b", "c", "d"]
+  request = request_for(List.filled(50, citation_of("J")))
+  with_server(demo_files, () => {
+    reload_catalog(catalog_of_run(yearly_covers(101)))
+    for client in clients { udp_connect_to(client, scenarios.port) }
+    replies = simulate(only: [], () => tasks.map(clients, client => send(client, request)))
+    expect replies.all(reply => reply == reply_with(List.filled(50, available())))
+  })
+}
+
+// Returns Northfield's answer for a year of Pond Life.
+fn ask_about(year: Int) -> Text? {
+  answer_in(send("page", request_for([citation_of("Pond Life", `"date":` + "{year}")])))
 }
 
 const from_2025: Text = kbart_of([kbart_line(first: "2025||")])
 
 test "each load reads the KBART files, and logs just their counts" {
-  with_vendor([kbart_line(), kbart_line(depth: "abstracts")], () => {
-    expect ask_for_2024() == from_vendor
+  with_server(vendor_files([kbart_line(), kbart_line(depth: "abstracts")]), () => {
+    expect ask_about(2024) == available()
     reload_config([("kbart/v.txt", from_2025.bytes)])
-    expect ask_for_2024() == not_held
+    expect ask_about(2024) == not_held
     expect scenarios.Checkpoint {}.log_lines().filter(line => line.contains("v.txt"))
       == ["loaded v.txt: 1 used, 1 skipped", "loaded v.txt: 1 used, 0 skipped"]
   })
@@ -201,7 +193,7 @@ test "each load reads the KBART files, and logs just their counts" {
 
 test "the server doesn't start without a source's KBART file" {
   (option, reason) = each(("", "needs the option --kbart"), ("--kbart elsewhere", "v.txt"))
-  with_vendor([], autostart: false, () => {
+  with_server(vendor_files([]), autostart: false, () => {
     ended = run_command("--listen 127.0.0.1:8090 --catalog catalog.json {option}")
     expect ended.exit_code == 2 and ended.stderr.contains(reason)
   })
@@ -216,7 +208,8 @@ test "--check reports on each source's file, in the catalog's order, and doesn't
     source_of(kbart: "v.txt"),
     source_of([holding_of("Pond Life")], kbart: "Z list.txt", name: "Again"),
   ]
-  with_vendor([kbart_line("Nowhere||"), "", kbart_line(), "short"], autostart: false, () => {
+  rows: List<Text> = [kbart_line("Nowhere||"), "", kbart_line(), "short"]
+  with_server(vendor_files(rows), autostart: false, () => {
     write_file("catalog.json", catalog_of(sources))
     write_file("kbart/Z list.txt", from_2025)
     ended = run_command(check + each("", " --listen 127.0.0.1:8090"))
@@ -239,7 +232,7 @@ test "--check reports a row once, for its first fault" {
     kbart_line("||", embargo: "1 year", depth: "fulltext"),
     kbart_line("||", depth: "fulltext"),
   ]
-  with_vendor(rows, autostart: false, () => {
+  with_server(vendor_files(rows), autostart: false, () => {
     ended = run_command(check)
     lines = ended.stdout.lines()
     expect ended.exit_code == 0
@@ -251,7 +244,7 @@ test "--check reports a row once, for its first fault" {
 }
 
 test "--check reports an unlisted last volume beside the year 9999, but not beside 2099" {
-  with_vendor([kbart_line(last: "9999-12-31|9|")], autostart: false, () => {
+  with_server(vendor_files([kbart_line(last: "9999-12-31|9|")]), autostart: false, () => {
     expect run_command(check).stdout.lines() == [
       "v.txt:2: the last volume or issue names an issue that the journal doesn't list",
       "v.txt: 0 used, 1 skipped",
@@ -262,7 +255,7 @@ test "--check reports an unlisted last volume beside the year 9999, but not besi
 }
 
 test "--check refuses a file outside the folder, even if it's there" {
-  with_vendor([], autostart: false, () => {
+  with_server(vendor_files([]), autostart: false, () => {
     write_file("catalog.json", catalog_of([source_of(kbart: "../v.txt")]))
     write_file("v.txt", from_2025)
     ended = run_command(check)
@@ -279,13 +272,11 @@ test "a row's title_url is passed on if it's a link, and the row is used either 
     ("|title_url", "", false),
     ("", "", false),
   )
-  url = if is_link { `,"url":"` + link + `"` } else { "" }
-  request = `{"institution":"Northfield","citations":[{"journal":"Pond Life","date":2025}]}`
-  with_vendor([], () => {
+  url = if is_link { link } else { "" }
+  with_server(vendor_files([]), () => {
     file = kbart_of([kbart_line() + cell], kbart_columns + column)
     reload_config([("kbart/v.txt", file.bytes)])
-    expect send("page", request)
-      == `{"answers":[{"status":"available","source":"Vendor"` + url + "}]}"
+    expect ask_about(2025) == available(url: url)
     expect run_command(check) == scenarios.CommandResult { stdout: "v.txt: 1 used, 0 skipped\n" }
   })
 }
@@ -299,11 +290,9 @@ test "a KBART file's lines may end in CR, LF or CRLF" {
   ]
   endings = each(["\r"; 4], ["\n"; 4], ["\r\n"; 4], ["\r", "\n", "\r\n", "\r"])
   file = List.filled_by(4, at => lines[at] + endings[at]).join("").replace("|", "\t")
-  request = `{"institution":"Northfield","citations":[{"journal":"Pond Life","date":2025}]}`
-  with_vendor([], () => {
+  with_server(vendor_files([]), () => {
     reload_config([("kbart/v.txt", file.bytes)])
-    expect send("page", request)
-      == `{"answers":[{"status":"available","source":"Vendor","url":"https://v.example/pl"}]}`
+    expect ask_about(2025) == available(url: "https://v.example/pl")
     expect run_command(check).stdout.lines() == [
       `v.txt:4: coverage_depth is "abstracts", but must be fulltext or blank`,
       "v.txt: 1 used, 1 skipped",
@@ -314,7 +303,7 @@ test "a KBART file's lines may end in CR, LF or CRLF" {
 test "--check names the holding whose url isn't a link" {
   url = each(`"www.v.example"`, `""`, "7")
   source = source_of([holding_of("Pond Life", `"url":` + url)])
-  with_vendor([], autostart: false, () => {
+  with_server(vendor_files([]), autostart: false, () => {
     write_file("catalog.json", catalog_of([source]))
     ended = run_command(check)
     expect ended.exit_code == 2 and ended.stderr.contains(`"sources[0].holdings[0].url": `)
@@ -322,7 +311,7 @@ test "--check names the holding whose url isn't a link" {
 }
 
 test "only --check can do without --listen" {
-  scenarios.run(main, autostart: false, files: [("catalog.json", demo)], () => {
+  with_server(demo_files, autostart: false, () => {
     expect run_command("--check --catalog catalog.json") == scenarios.CommandResult {}
     ended = run_command("--catalog catalog.json")
     expect ended.exit_code == 2
@@ -336,43 +325,43 @@ fn replace_file(path: Path, contents: [u8]) {
 }
 
 test "a KBART file that's replaced is taken up, and a broken one leaves the answers as they were" {
-  with_vendor([kbart_line()], () => {
+  with_server(vendor_files([kbart_line()]), () => {
     wait(each(0s, 20s))
-    expect ask_for_2024() == from_vendor
+    expect ask_about(2024) == available()
     replace_file("kbart/v.txt", from_2025)
-    expect becomes_true(8s, () => ask_for_2024() == not_held)
+    expect becomes_true(8s, () => ask_about(2024) == not_held)
 
     since = checkpoint()
     replace_file("kbart/v.txt", kbart_of([kbart_line()]).replace("embargo_info", "notes"))
     expect becomes_true(8s, () => since.was_logged("lacks the column embargo_info"))
-    expect ask_for_2024() == not_held and run_command(check).exit_code == 2
+    expect ask_about(2024) == not_held and run_command(check).exit_code == 2
   })
 }
 
 test "a file that a new catalog names is watched, even before it's there" {
-  with_vendor([kbart_line()], () => {
+  with_server(vendor_files([kbart_line()]), () => {
     replace_file("catalog.json", catalog_of([source_of(kbart: "w.txt")]))
     wait(100s)  // By now, the failed reload is seldom retried.
-    expect ask_for_2024() == from_vendor
+    expect ask_about(2024) == available()
     replace_file("kbart/w.txt", from_2025)
-    expect becomes_true(8s, () => ask_for_2024() == not_held)
+    expect becomes_true(8s, () => ask_about(2024) == not_held)
     replace_file("kbart/w.txt", kbart_of([kbart_line()]))
-    expect becomes_true(8s, () => ask_for_2024() == from_vendor)
+    expect becomes_true(8s, () => ask_about(2024) == available())
   })
 }
 
 test "a file that has been emptied doesn't hold up a catalog that no longer names it" {
-  with_vendor([kbart_line()], () => {
+  with_server(vendor_files([kbart_line()]), () => {
     replace_file("kbart/v.txt", "")
     wait(20s)
-    expect ask_for_2024() == from_vendor
+    expect ask_about(2024) == available()
     reload_catalog(catalog_of([source_of([])]))
-    expect ask_for_2024() == not_held
+    expect ask_about(2024) == not_held
   })
 }
 
 test "nothing is loaded for a file that isn't named, or for one that's still being written" {
-  with_vendor([kbart_line()], () => {
+  with_server(vendor_files([kbart_line()]), () => {
     wait(20s)
     since = checkpoint()
     replace_file("kbart/other.txt", from_2025)
@@ -392,7 +381,7 @@ type Change = replace_v | replace_w | name_v | name_w | signal
 test "however changes and signals are timed, the latest files end up in use" (
   changes: [(Change, u8); 6],
 ) {
-  with_vendor([], () => {
+  with_server(vendor_files([]), () => {
     var rows: Map<Text, Int> = Map.of_pairs([("v.txt", 0), ("w.txt", 0)]), named = "v.txt"
     replace_file("kbart/w.txt", kbart_of([]))
     for at, (change, pause) in changes {
@@ -424,7 +413,7 @@ test "however slow the loads and fast the batch, each is served, and the last fi
   changes: [(Bool, u8); 8],
 ) {
   read_time = 15ms * slowness
-  with_vendor([], read_time: read_time, () => {
+  with_server(vendor_files([]), read_time: read_time, () => {
     for at, (has_signal, pause) in changes {
       replace_file("kbart/v.txt", kbart_of(List.filled(at + 1, kbart_line())))
       if has_signal { reload_config([]) }
@@ -440,7 +429,7 @@ test "however slow the loads and fast the batch, each is served, and the last fi
 
 test "a reload is served on time during a batch, whenever the files change" {
   pause = each(500ms, 1s, 2s, 3s)
-  with_vendor([kbart_line()], read_time: 4s, () => {
+  with_server(vendor_files([kbart_line()]), read_time: 4s, () => {
     wait(30s + each(0s, 500ms, 3s))
     replace_file("catalog.json", catalog_of([source_of(kbart: "v.txt", name: "Other")]))
     due = Clock.now() + 9s
@@ -450,12 +439,12 @@ test "a reload is served on time during a batch, whenever the files change" {
       wait(pause)
     }
 
-    expect ask_for_2024() == from_vendor.replace("Vendor", "Other")
+    expect ask_about(2024) == available("Other")
   })
 }
 
 test "SIGTERM doesn't wait for a reload, or for the one that's due after it" {
-  with_vendor([], read_time: 4s, () => {
+  with_server(vendor_files([]), read_time: 4s, () => {
     wait(30s)
     reload_config([])
     wait(1s * each(0..7))

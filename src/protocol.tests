@@ -3,7 +3,7 @@ import ./sample_catalogs {
   catalog_of, catalog_of_run, demo, holding_of, journal_of, source_of, yearly_covers,
 }
 import ./sample_messages {
-  available, citation_of, embargoed, invalid, needs, not_held, reply_with, request_for,
+  answer_in, available, citation_of, embargoed, invalid, needs, not_held, reply_with, request_for,
   unknown_issue, unknown_journal,
 }
 import ./samples { day }
@@ -14,8 +14,7 @@ fn reply(datagram: [u8], file: Str = demo) -> Text? {
 
 // Returns the one answer in the reply to one citation.
 fn answer(journal: Str, details: Str = "", file: Str = demo) -> Text? {
-  sent = try reply(request_for([citation_of(journal, details)]), file)
-  try (try sent.strip_prefix(`{"id":"q","answers":[`)).strip_suffix("]}")
+  answer_in(try reply(request_for([citation_of(journal, details)]), file))
 }
 
 fn statuses_for(citations: [Text]) -> Text? {

@@ -18,6 +18,11 @@ pub fn reply_with(answers: [Text], id: Str = "q") -> Text {
   object([text_member("id", id), list_member("answers", answers)])
 }
 
+// Returns what `reply_with` was given to make this reply, or none if it has any other shape.
+pub fn answer_in(reply: Str) -> Text? {
+  try (try reply.strip_prefix(`{"id":"q","answers":[`)).strip_suffix("]}")
+}
+
 pub fn available(source: Str = "Vendor", url: Str = "") -> Text {
   object([`"status":"available"`, text_member("source", source), text_member("url", url)])
 }
