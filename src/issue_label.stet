@@ -1,6 +1,6 @@
 // What an issue is called. It's read as a volume is, except for 52/1 and the year in 3-4/2020.
-import ./label { Label, Numbers }
-import ./numeral
+import ./label { Label }
+import ./label_text
 
 pub type IssueLabel = plain(Label) | falling(FallingPair)
 
@@ -54,20 +54,10 @@ pub IssueLabel is FromText {
   misfit = "must be a number, or text that isn't blank"
 
   fn read(text: Str) -> IssueLabel? {
-    name = label.key(text)
-    numbers = numeral.without_zero_fraction(name)
-    match ends_before_year(numbers) else label.read_ends(numbers) {
+    written = try label_text.read(text, may_have_year: true)
+    match written.numbers {
       some((first, second)) if first > second => :falling(FallingPair { first, second })
-      some((first, last)) => :plain(:numbers(Numbers { first, last }))
-      none => :plain(try Label.read(text))
+      else => :plain(Label.from(written))
     }
   }
-}
-
-// Reads the 3 of 3/2020, or the 3 and 4 of 3-4/2020.
-fn ends_before_year(text: Str) -> (Int, Int)? {
-  (numbers, suffix) = text.cut_last('/')
-  year = try (try suffix).trim().parse_digits(10)
-  (first, last) = try label.read_ends(numbers.trim())
-  if max(first, last) < 1000 and 1500 <= year <= 2999 { (first, last) } else { none }
 }

@@ -1,5 +1,6 @@
 import random
 import ./draw { one_of }
+import ./label { Numbers }
 
 fn finds(cited: Str, printed: Str) -> Bool? {
   (try IssueLabel.read(printed)).is_found_by(try IssueLabel.read(cited))
