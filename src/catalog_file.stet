@@ -180,7 +180,7 @@ fn read_journal(entries: [IssueEntry], place: Str) -> Journal {
 
   run = List.filled_by(entries.size, position => {
     entry = entries[position]
-    Issue { position, date: entry.date, volume: entry.volume, number: entry.issue }
+    Issue { position, date: entry.date, volume: entry.volume, issue: entry.issue }
   })
 
   Journal(run) catch flaw {

@@ -50,7 +50,7 @@ spec fn are_runs_of(journals: [Journal], entries: [JournalEntry]) -> Bool {
 
 spec fn is_run_of(run: [Issue], entries: [IssueEntry]) -> Bool {
   run.size == entries.size and every at, entry in entries {
-    run[at].date == entry.date and run[at].volume == entry.volume and run[at].number == entry.issue
+    run[at].date == entry.date and run[at].volume == entry.volume and run[at].issue == entry.issue
   }
 }
 

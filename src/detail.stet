@@ -2,7 +2,7 @@
 import time { Date }
 import ./access
 import ./holding { Offer }
-import ./issues { Details, Issue, number_agrees, volume_agrees }
+import ./issues { Details, Issue, issue_agrees, volume_agrees }
 
 // Of two details that help equally, we ask for the one that's listed first.
 pub type Detail = volume | issue | date
@@ -11,7 +11,7 @@ pub type Detail = volume | issue | date
 fn Detail.of(self, issue: Issue) -> Details {
   match self {
     :volume => Details { volume: issue.volume }
-    :issue => Details { issue: issue.number }
+    :issue => Details { issue: issue.issue }
     :date => Details { date: issue.date }
   }
 }
@@ -23,7 +23,7 @@ pub fn Detail.rules_out(self, meant: Issue, other: Issue) -> Bool {
 
   match self {
     :volume => not volume_agrees(meant.volume, other.volume)
-    :issue => not number_agrees(meant.number, other.number)
+    :issue => not issue_agrees(meant.issue, other.issue)
     :date => not meant.date.overlaps(other.date)
   }
 }

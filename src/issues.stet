@@ -5,8 +5,9 @@ import ./issue_label { IssueLabel }
 import ./label { Label }
 import ./period { Period }
 
-// `position` counts the journal's issues in order of publication, under all of its titles.
-pub data Issue { position: Size, date: Period, volume: Label?, number: IssueLabel? }
+// `position` counts the journal's issues in order of publication, under all of its titles. The
+// other fields are its cover's, and are named as in the JSON of a catalog or a citation.
+pub data Issue { position: Size, date: Period, volume: Label?, issue: IssueLabel? }
 
 // Whatever a citation knows of its issue.
 pub data Details { date: Period? = none, volume: Label? = none, issue: IssueLabel? = none }
@@ -19,19 +20,17 @@ pub fn Details.could_mean(self, issue: Issue) -> Bool {
       any day: Date { cited.has(day) and issue.date.has(day) }
     })
       and (if @volume is some(cited) { issue.volume is some(printed) and printed.matches(cited) })
-      and (if @issue is some(cited) {
-        issue.number is some(printed) and printed.answers_to(cited)
-      }))
+      and (if @issue is some(cited) { issue.issue is some(printed) and printed.answers_to(cited) }))
 
   // A citation that's copied from an issue's cover, in whole or in part, finds that issue.
   claim if (@date is none or @date == issue.date)
       and (@volume is none or @volume == issue.volume)
-      and (@issue is none or @issue == issue.number) {
+      and (@issue is none or @issue == issue.issue) {
     result
   }
 
   if @date is some(date) and not date.overlaps(issue.date) { return false }
-  volume_agrees(@volume, issue.volume) and number_agrees(@issue, issue.number)
+  volume_agrees(@volume, issue.volume) and issue_agrees(@issue, issue.issue)
 }
 
 pub fn volume_agrees(cited: Label?, printed: Label?) -> Bool {
@@ -41,7 +40,7 @@ pub fn volume_agrees(cited: Label?, printed: Label?) -> Bool {
 
 // An issue with no number doesn't agree with a cited one. Otherwise an unnumbered supplement would
 // stand in for any issue that the catalog lacks.
-pub fn number_agrees(cited: IssueLabel?, printed: IssueLabel?) -> Bool {
+pub fn issue_agrees(cited: IssueLabel?, printed: IssueLabel?) -> Bool {
   wanted = cited else return true
   printed is some(label) and label.is_found_by(wanted)
 }

@@ -105,9 +105,9 @@ fn dead_end_among(nearby: [Issue], dated: Issue) -> (Size, Size, Size)? {
   }
 
   // Nearly always, the issue has a number that none of the others shares.
-  has_own_number = dated.number is some(own)
+  has_own_number = dated.issue is some(own)
     and nearby.all(
-      other => (other.number is some(theirs) and not theirs.overlaps(own)) or other == dated
+      other => (other.issue is some(theirs) and not theirs.overlaps(own)) or other == dated
     )
   if has_own_number { return none }
 

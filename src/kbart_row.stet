@@ -125,7 +125,7 @@ fn last_end(end: Details, run: [Issue]) -> Details {
   if end is Details { date: some(date), volume: none, issue: none }
       and date.first == date.last
       and run.filter(issue => issue.date.first == date.first) is [only] {
-    return Details { date: only.date, volume: only.volume, issue: only.number }
+    return Details { date: only.date, volume: only.volume, issue: only.issue }
   }
 
   unpadded(end, run)

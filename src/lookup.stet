@@ -159,7 +159,7 @@ spec fn Inquiry.is_answered(self, given: Answer, today: Date) -> Bool {
 spec fn can_add(asked: Detail, given: Details, meant: Issue) -> Bool {
   match asked {
     :volume => meant.volume is not none and given.volume != meant.volume
-    :issue => meant.number is not none and given.issue != meant.number
+    :issue => meant.issue is not none and given.issue != meant.issue
     :date => given.date != meant.date
   }
 }

@@ -19,7 +19,7 @@ pub fn run_of(covers: [(Str, Str, Str)]) -> List<Issue> {
       position,
       date: Period.read(date) else panic("that isn't a date"),
       volume: Label.read(volume),
-      number: IssueLabel.read(number),
+      issue: IssueLabel.read(number),
     }
   })
 }

@@ -137,9 +137,9 @@ fn repeats_a_number(bound: Details, named: [Issue]) -> Bool {
 // bound at issue 10 could be at either.
 fn share_a_number(bound: Details, these: [Issue], those: [Issue]) -> Bool {
   these.any(a => {
-    a.number is some(number) and those.any(b => {
+    a.issue is some(number) and those.any(b => {
       a.position != b.position
-        and b.number is some(other)
+        and b.issue is some(other)
         and if bound.issue is none { other.is_found_by(number) } else { other.overlaps(number) }
     })
   })
