@@ -314,7 +314,7 @@ fn read_span(from: Details, to: Details, run: [Issue], place: Str) -> Span {
     every issue: Issue { result.contains(issue) == has_all(from, to, run, issue) }
   }
 
-  span.between(from, to, run) catch e { fail Mistake { place, reason: "{e.reason}" } }
+  span.between(from, to, run) catch e { fail Mistake { place, reason: "{e.reason()}" } }
 }
 
 fn read_institutions(

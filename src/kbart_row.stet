@@ -66,14 +66,13 @@ pub fn read_holding(row: Row, run: [Issue]) -> Holding fails BadRow {
 
 fn read_range(from: Details, to: Details, run: [Issue]) -> Span fails BadRow {
   span.between(from, to, run) catch e {
-    if e is :backward { fail BadRow { reason: "the range {e.reason}" } }
-
-    // Trying the first end by itself tells which one to correct.
-    _ = span.between(from, Details {}, run) catch _ {
-      fail BadRow { reason: "the first volume or issue {e.reason}" }
+    culprit = match e {
+      :bad_from(_) => "the first volume or issue"
+      :bad_to(_) => "the last volume or issue"
+      :backward => "the range"
     }
 
-    fail BadRow { reason: "the last volume or issue {e.reason}" }
+    fail BadRow { reason: "{culprit} {e.reason()}" }
   }
 }
 

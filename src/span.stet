@@ -50,10 +50,18 @@ fn Span.has_ended(self, position: Size, day: Date) -> Bool {
   }
 }
 
-pub table SpanError | reason: Literal {
-  no_such_issue     | "names an issue that the journal doesn't list"
-  ambiguous         | "could mean several places in the journal's run, so it needs more detail"
-  backward          | "ends before it begins"
+pub type SpanError = bad_from(EndError) | bad_to(EndError) | backward
+
+pub table EndError | reason: Literal {
+  no_such_issue    | "names an issue that the journal doesn't list"
+  ambiguous        | "could mean several places in the journal's run, so it needs more detail"
+}
+
+pub fn SpanError.reason(self) -> Literal {
+  match self {
+    :bad_from(error) | :bad_to(error) => error.reason
+    :backward => "ends before it begins"
+  }
 }
 
 // What a catalog means by `from` and `to`, for one day of the issue at `at`.
@@ -85,7 +93,8 @@ pub fn between(from: Details, to: Details, run: [Issue]) -> Span fails SpanError
     }
   }
 
-  (start, end) = (extent(from, run).from, extent(to, run).to)
+  start = (extent(from, run).from) catch e { fail :bad_from(e) }
+  end = (extent(to, run).to) catch e { fail :bad_to(e) }
   is_backward = match (start, end) {
     (:open, _) | (_, :open) => false
     (:day(first), :day(last)) => last < first
@@ -97,7 +106,7 @@ pub fn between(from: Details, to: Details, run: [Issue]) -> Span fails SpanError
 }
 
 // A date by itself needn't have an issue, so that a subscription can end in the future.
-fn extent(details: Details, run: [Issue]) -> Span fails SpanError {
+fn extent(details: Details, run: [Issue]) -> Span fails EndError {
   claim if succeeds {
     every at: Size {
       every day: Date {

@@ -26,20 +26,24 @@ test "an issue that straddles a date bound is touched, but isn't contained" {
 }
 
 test "a bound has to name one place in the run" {
-  expect between(cite("", "3"), cite(""), awkward_run()) fails :no_such_issue
-  expect between(cite(""), cite("", "1"), awkward_run()) fails :ambiguous
+  expect between(cite("", "3"), cite(""), awkward_run()) fails :bad_from(:no_such_issue)
+  expect between(cite(""), cite("", "1"), awkward_run()) fails :bad_to(:ambiguous)
   expect inside(cite(""), cite("2020", "1")) == [0, 1]
 
   relaunched = run_of([("2020", "1", "1"), ("2021", "1", "1")])
-  expect between(cite(""), cite("", "1"), relaunched) fails :ambiguous
+  expect between(cite(""), cite("", "1"), relaunched) fails :bad_to(:ambiguous)
 }
 
 test "a bound can't mean two neighbors that share a number, however it's printed" {
   doubled = run_of([("2020", each("1", "1-2"), each("1", "1-2")), ("2021", "1", "1")])
-  expect between(cite("", "1", each("", "1")), cite(""), doubled) fails :ambiguous
+  expect between(cite("", "1", each("", "1")), cite(""), doubled) fails :bad_from(:ambiguous)
 
   annual = run_of([("2020", "1", "1"), ("2021", "2", "1")])
-  expect between(cite("", "", "1"), cite(""), annual) fails :ambiguous
+  expect between(cite("", "", "1"), cite(""), annual) fails :bad_from(:ambiguous)
+}
+
+test "if both ends are at fault, the first is reported" {
+  expect between(cite("", "3"), cite("", "1"), awkward_run()) fails :bad_from(:no_such_issue)
 }
 
 test "a span can't run backward" {
@@ -58,14 +62,14 @@ test "either number of a falling pair is a bound, unless another issue has it to
   run = run_of([("2020", "1", "51"), ("2020/2021", "1", "52/1"), ("2021", "2", "52")])
   end = cite("", "", each("1", "52-1"))
   expect between(end, end, run) == Span { from: :position(1), to: :position(1) }
-  expect between(cite("", "", "52"), cite(""), run) fails :ambiguous
+  expect between(cite("", "", "52"), cite(""), run) fails :bad_from(:ambiguous)
 
   wrapped = run_of([("2020-01", "1", "1"), ("2020-12", "1", "52/1")])
-  expect between(cite("", "1", each("", "1")), cite(""), wrapped) fails :ambiguous
+  expect between(cite("", "1", each("", "1")), cite(""), wrapped) fails :bad_from(:ambiguous)
 }
 
 test "a volume takes in the parts of a number, but that number could mean either" {
   run = run_of([("2020", "1", "10/1"), ("2020", "1", "10/2")])
   expect between(cite("", "1"), cite("", "1"), run) == Span { from: :position(0), to: :position(1) }
-  expect between(cite(""), cite("", each("", "1"), "10"), run) fails :ambiguous
+  expect between(cite(""), cite("", each("", "1"), "10"), run) fails :bad_to(:ambiguous)
 }
