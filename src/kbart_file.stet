@@ -28,7 +28,7 @@ pub type Header { width: Size, positions: List<Size>, url_position: Size? }
 pub data Line { number: Int, bytes: [u8] }
 pub data Sheet { header: Header, rows: List<Line> }
 
-// What a row of full text says, with its blank cells and placeholder dates left out.
+// What a row of full text says, with its blank cells left out. kbart_ends interprets its ends.
 pub data Row {
   title: Text,
   identifiers: List<Text>,
@@ -114,18 +114,8 @@ pub fn Header.read_row(self, line: [u8]) -> Row fails BadRow {
     identifiers: [cells.at(:print_identifier), cells.at(:online_identifier)]
       .filter(cell => not cell.is_empty())
       .map(cell => copy cell),
-    first: cells.end(
-      :date_first_issue_online,
-      :num_first_vol_online,
-      :num_first_issue_online,
-      placeholder_year: 1,
-    ),
-    last: cells.end(
-      :date_last_issue_online,
-      :num_last_vol_online,
-      :num_last_issue_online,
-      placeholder_year: 9999,
-    ),
+    first: cells.end(:date_first_issue_online, :num_first_vol_online, :num_first_issue_online),
+    last: cells.end(:date_last_issue_online, :num_last_vol_online, :num_last_issue_online),
     embargo: cells.value<Embargo>(:embargo_info),
     url: if cells.url is some(cell) { Link.read(cell) } else { none },
   }
@@ -133,15 +123,9 @@ pub fn Header.read_row(self, line: [u8]) -> Row fails BadRow {
 
 fn Cells.at(self, column: Column) -> Str { @texts[Int(column)] }
 
-// A date that's wholly in `placeholder_year` is a vendor's way to leave it blank.
-fn Cells.end(self, date: Column, volume: Column, issue: Column, placeholder_year: Int) -> Details
-    fails BadRow {
-  written = @value<Period>(date)
-  is_placeholder = written is some(days)
-    and days.first.year == placeholder_year
-    and days.last.year == placeholder_year
+fn Cells.end(self, date: Column, volume: Column, issue: Column) -> Details fails BadRow {
   Details {
-    date: if is_placeholder { none } else { written },
+    date: @value<Period>(date),
     volume: @value<Label>(volume),
     issue: @value<IssueLabel>(issue),
   }

@@ -5,9 +5,9 @@ import ./catalog { Catalog, JournalId }
 import ./catalog_file { HoldingEntry }
 import ./holding { Holding }
 import ./issues { Details, Issue }
+import ./kbart_ends { first_end, last_end }
 import ./kbart_file { BadRow, Row }
 import ./names { Issn }
-import ./period { Period }
 import ./span { Span }
 
 pub fn find_journal(row: Row, known: Catalog) -> JournalId fails BadRow {
@@ -58,7 +58,7 @@ pub fn read_holding(row: Row, run: [Issue]) -> Holding fails BadRow {
   }
 
   Holding {
-    range: read_range(unpadded(row.first, run), last_end(row.last, run), run),
+    range: read_range(first_end(row.first, run), last_end(row.last, run), run),
     embargo: row.embargo,
     url: row.url,
   }
@@ -80,52 +80,9 @@ fn read_range(from: Details, to: Details, run: [Issue]) -> Span fails BadRow {
 pub spec fn as_entry(row: Row, run: [Issue]) -> HoldingEntry {
   HoldingEntry {
     journal: "its journal",
-    from: unpadded(row.first, run),
+    from: first_end(row.first, run),
     to: last_end(row.last, run),
     embargo: row.embargo,
     url: row.url,
   }
-}
-
-// Vendors pad a year to January 1, and cover issues that the catalog doesn't list.
-fn unpadded(end: Details, run: [Issue]) -> Details {
-  // An end only loses its volume and issue if its date is clear of the whole run.
-  claim (result.volume == end.volume and result.issue == end.issue)
-    or (result == Details { date: end.date }
-      and end.date is some(written)
-      and every issue in run { not written.overlaps(issue.date) })
-
-  date = end.date else return end
-  if end.volume is none and end.issue is none { return end }
-
-  widened = Details { ..end, date: whole_years(date) }
-  if run.any(issue => widened.could_mean(issue)) { return widened }
-  if is_outside(date, run) { Details { date } } else { widened }
-}
-
-fn whole_years(date: Period) -> Period {
-  claim every day: Date {
-    result.has(day) == (date.first.year <= day.year <= date.last.year)
-  }
-
-  Period {
-    first: Date { year: date.first.year, month: 1, day: 1 },
-    last: Date { year: date.last.year, month: 12, day: 31 },
-  }
-}
-
-fn is_outside(date: Period, run: [Issue]) -> Bool {
-  run.all(issue => date.last < issue.date.first) or run.all(issue => issue.date.last < date.first)
-}
-
-// Vendors also pad the last issue's date to its first day, which as an end would leave it out. An
-// issue's whole cover means no other issue, since a journal has no dead end.
-fn last_end(end: Details, run: [Issue]) -> Details {
-  if end is Details { date: some(date), volume: none, issue: none }
-      and date.first == date.last
-      and run.filter(issue => issue.date.first == date.first) is [only] {
-    return Details { date: only.date, volume: only.volume, issue: only.issue }
-  }
-
-  unpadded(end, run)
 }
