@@ -8,22 +8,24 @@ import ./label { Label }
 import ./link { Link }
 import ./period { Period }
 
-type Column =
-  | publication_title
-  | print_identifier
-  | online_identifier
-  | date_first_issue_online
-  | num_first_vol_online
-  | num_first_issue_online
-  | date_last_issue_online
-  | num_last_vol_online
-  | num_last_issue_online
-  | embargo_info
-  | coverage_depth
+// A file may lack or repeat a column that isn't required, and a row may stop short of it.
+table Column              | is_required: Bool {
+  publication_title       | true
+  print_identifier        | true
+  online_identifier       | true
+  date_first_issue_online | true
+  num_first_vol_online    | true
+  num_first_issue_online  | true
+  date_last_issue_online  | true
+  num_last_vol_online     | true
+  num_last_issue_online   | true
+  embargo_info            | true
+  coverage_depth          | true
+  title_url               | false
+}
 
-// `positions` has each column's place in a line, in the order of Column.all. title_url is apart
-// from those, since a file may lack it or repeat it, and a row may stop short of it.
-pub type Header { width: Size, positions: List<Size>, url_position: Size? }
+// `positions` has each column's first place in a line, in the order of Column.all.
+pub type Header { width: Size, positions: List<Size?> }
 
 pub data Line { number: Int, bytes: [u8] }
 pub data Sheet { header: Header, rows: List<Line> }
@@ -67,26 +69,21 @@ fn cells_of(line: Str) -> List<Str> { line.split('\t').map(cell => unicode.trim(
 
 fn read_header(line: Str) -> Header fails BadFile {
   names = cells_of(line).map(name => name.lower_ascii())
-  var positions = List<Size>()
-  for column in Column.all {
-    at = names.find_where(name => name == column.name)
-      else fail BadFile { reason: "lacks the column {column.name}" }
-    if names[at + 1..].any(name => name == column.name) {
-      fail BadFile { reason: "repeats the column {column.name}" }
-    }
-
-    positions.push(at)
-  }
-
-  Header {
-    width: names.size,
-    positions,
-    url_position: names.find_where(name => name == "title_url"),
-  }
+  Header { width: names.size, positions: Column.all.map(column => column.position_in(names)) }
 }
 
-// One row's cells, in the order of Column.all, and its title_url if it has one.
-type Cells { texts: List<Str>, url: Str? }
+fn Column.position_in(self, names: [Text]) -> Size? fails BadFile {
+  if @is_required {
+    count = names.count(name => name == @name)
+    if count == 0 { fail BadFile { reason: "lacks the column {@name}" } }
+    if count > 1 { fail BadFile { reason: "repeats the column {@name}" } }
+  }
+
+  names.find_where(name => name == @name)
+}
+
+// One row's cells, in the order of Column.all. One that the row lacks is blank.
+type Cells { texts: List<Str> }
 
 fn Header.cells(self, line: [u8]) -> Cells fails BadRow {
   cells = cells_of(line.utf8() else fail BadRow { reason: "the row isn't UTF-8" })
@@ -94,12 +91,16 @@ fn Header.cells(self, line: [u8]) -> Cells fails BadRow {
     fail BadRow { reason: "the row has {cells.size} cells, but the first line has {@width}" }
   }
 
-  if @positions.find_where(at => at >= cells.size) is some(column) {
-    fail BadRow { reason: "the row stops short of {Column.all[column].name}" }
+  var texts: List<Str> = List.filled(Column.all.size, "")
+  for index, column in Column.all {
+    if @positions[index] is some(at) and at < cells.size {
+      texts[index] = cells[at]
+    } else if column.is_required {
+      fail BadRow { reason: "the row stops short of {column.name}" }
+    }
   }
 
-  url = if @url_position is some(at) { cells.get(at) } else { none }
-  Cells { texts: @positions.map(at => cells[at]), url }
+  Cells { texts }
 }
 
 pub fn Header.read_row(self, line: [u8]) -> Row fails BadRow {
@@ -117,7 +118,7 @@ pub fn Header.read_row(self, line: [u8]) -> Row fails BadRow {
     first: cells.end(:date_first_issue_online, :num_first_vol_online, :num_first_issue_online),
     last: cells.end(:date_last_issue_online, :num_last_vol_online, :num_last_issue_online),
     embargo: cells.value<Embargo>(:embargo_info),
-    url: if cells.url is some(cell) { Link.read(cell) } else { none },
+    url: Link.read(cells.at(:title_url)),
   }
 }
 

@@ -68,8 +68,8 @@ test "every line is a row with its own number, in any mix of line endings" (
   expect split(file).rows == rows
 }
 
-test "a file is refused if it lacks or repeats a column" {
-  name = each(Column.all).name
+test "a file is refused if it lacks or repeats a required column" {
+  name = kbart_columns.split('|').list()[each(0..11)]
   expect fault_in(kbart_of([], kbart_columns.replace(name, "other"))) == "lacks the column {name}"
   expect fault_in(kbart_of([], "{kbart_columns}|{name.upper_ascii()}"))
     == "repeats the column {name}"
