@@ -50,7 +50,7 @@ fn ask(
   today: Date,
 ) -> List<Outcome> {
   request = library.request(citations)
-  reply = protocol.respond(known, request, today) else panic("no reply to {request}")
+  reply = protocol.text_to_send(known, request, today) else panic("no reply to {request}")
   given = json.decode_strict<Answers>(reply).answers
   expect given.size == citations.size
   for at, cited in citations {
@@ -128,7 +128,7 @@ test "links of any length change nothing else in a reply" (seed: u64) {
 
   request = bare.libraries[0].request(citations).pad_end(65_507)
   today = draw.today(edit rng)
-  reply = try protocol.respond(catalog_file.parse(linked.file()), request, today)
+  reply = try protocol.text_to_send(catalog_file.parse(linked.file()), request, today)
   expect reply.size <= 65_507
   expect json.decode<Answers>(reply).answers.map(outcome => Outcome { ..outcome, url: none })
     == ask(bare, catalog_file.parse(bare.file()), bare.libraries[0], citations, today)

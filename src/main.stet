@@ -49,7 +49,7 @@ fn next_datagram(socket: net.Socket) -> tasks.Next<Datagram> {
 
 // Pauses for other requests, and fails if too much work is waiting.
 inline fn look_up(known: Catalog, request: [u8], today: Date) -> Text? {
-  serving.yielding_in_own_task(may_refuse: true, () => protocol.respond(known, request, today))
+  serving.yielding_in_own_task(may_refuse: true, () => protocol.text_to_send(known, request, today))
 }
 
 fn handle_datagram(socket: net.Socket, datagram: Datagram) {
@@ -63,7 +63,7 @@ fn handle_datagram(socket: net.Socket, datagram: Datagram) {
   claim before Udp.reply(_, _, bytes) {
     last LatestCatalog.get() returned latest
       and last Clock.now() returned now
-      and protocol.respond(latest.value, datagram.bytes, time.date(now)) is some(sent)
+      and protocol.text_to_send(latest.value, datagram.bytes, time.date(now)) is some(sent)
       and sent.bytes == bytes
   }
 

@@ -1,4 +1,8 @@
-// The wire format. A request is one datagram of JSON, and so is its reply.
+// Reads a request, which is one datagram of JSON, and works out what to send back. There are three
+// layers, each of which calls the next:
+// - text_to_send encodes the reply, and keeps it within the limits on size.
+// - reply_to_datagram decodes the request, and refuses a malformed one.
+// - reply_to_request finds the institution, and answers each citation.
 import format
 import json { Json }
 import time { Date }
@@ -57,14 +61,13 @@ data AnswerJson {
   reason: Text? = none,
 }
 
-// Returns the reply to a datagram, or none if it isn't a JSON object with citations. No reply is
-// one of those, so two servers can't be tricked into answering each other forever.
-pub fn respond(known: Catalog, datagram: [u8], today: Date) -> Text? {
+// Returns none if the datagram isn't a request, or is too short even to be asked for padding.
+pub fn text_to_send(known: Catalog, datagram: [u8], today: Date) -> Text? {
   claim if result is some(sent) { sent.size <= 3 * datagram.size }
 
   // What's sent is the reply as it's fitted to a datagram, or else asks for enough padding to get
   // it.
-  claim if full_reply(known, datagram, today) is some(whole) {
+  claim if reply_to_datagram(known, datagram, today) is some(whole) {
     if whole.encode_to_fit().size <= 3 * datagram.size {
       result == whole.encode_to_fit()
     } else if result is some(sent) {
@@ -79,7 +82,7 @@ pub fn respond(known: Catalog, datagram: [u8], today: Date) -> Text? {
     result is none
   }
 
-  reply = try full_reply(known, datagram, today)
+  reply = try reply_to_datagram(known, datagram, today)
   text = reply.encode_to_fit()
   allowance = max_amplification * datagram.size
   if text.size <= allowance { return text }
@@ -163,11 +166,13 @@ pub fn is_vague(known: Catalog, datagram: [u8]) -> Bool {
   false
 }
 
-fn full_reply(known: Catalog, datagram: [u8], today: Date) -> Reply? {
+// Returns none unless the datagram is a JSON object with citations. No reply is one of those, so
+// two servers can't be tricked into answering each other forever.
+fn reply_to_datagram(known: Catalog, datagram: [u8], today: Date) -> Reply? {
   claim if json.decode<Envelope>(datagram) fails _ {
     result is none
   } else if json.decode<Request>(datagram) returns request {
-    result == reply_to(known, request, today)
+    result == reply_to_request(known, request, today)
   } else {
     result is some(refusal) and refusal.error == :bad_request and refusal.answers is none
   }
@@ -181,10 +186,10 @@ fn full_reply(known: Catalog, datagram: [u8], today: Date) -> Reply? {
     return Reply { id, error: :bad_request, reason }
   }
 
-  reply_to(known, request, today)
+  reply_to_request(known, request, today)
 }
 
-fn reply_to(known: Catalog, request: Request, today: Date) -> Reply {
+fn reply_to_request(known: Catalog, request: Request, today: Date) -> Reply {
   // Each citation gets its own answer, in its own place.
   claim if known.institution_named(request.institution) is some(asker)
       and request.citations.size <= 50 {

@@ -9,7 +9,7 @@ import ./sample_messages {
 import ./samples { day }
 
 fn reply(datagram: [u8], file: Str = demo) -> Text? {
-  respond(catalog_file.parse(file), datagram, day("2027-01-08"))
+  text_to_send(catalog_file.parse(file), datagram, day("2027-01-08"))
 }
 
 // Returns the one answer in the reply to one citation.
