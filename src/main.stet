@@ -6,21 +6,15 @@
 import cli
 import io
 import net
-import semaphore { Semaphore }
 import serving
 import tasks
-import time { Date }
-import ./catalog { Catalog }
+import time
 import ./kbart { Report }
 import ./loading { Inputs, Latest, LatestCatalog }
+import ./overload { VaguePlaces, VagueTurns }
 import ./protocol
 
 const max_datagram_size = 65_536
-const lookup_timeout = 10s  // By then the client has given up.
-
-// This leaves ordinary requests half of the workers, even under a limit of 1,024 open files.
-const max_vague_requests = 256
-const max_vague_lookups = 2
 
 claim never uses Udp.reply except [handle_datagram]
 
@@ -31,11 +25,6 @@ data Options is cli.Cli {
   check: Bool,           // load everything, report the KBART rows that are skipped, and exit
 } where check or listen is not none, "--listen is needed"
 
-// A vague request takes a place in line, and waits there for its turn. So however many arrive, they
-// use little memory and don't crowd out ordinary ones.
-shared port VaguePlaces = Semaphore
-shared port VagueTurns = Semaphore
-
 data Datagram { sender: net.Peer, bytes: List<u8> }
 
 fn next_datagram(socket: net.Socket) -> tasks.Next<Datagram> {
@@ -45,11 +34,6 @@ fn next_datagram(socket: net.Socket) -> tasks.Next<Datagram> {
     :refused | :timed_out => :not_yet
     :closed | :canceled | :malformed => :done
   }
-}
-
-// Pauses for other requests, and fails if too much work is waiting.
-inline fn look_up(known: Catalog, request: [u8], today: Date) -> Text? {
-  serving.yielding_in_own_task(may_refuse: true, () => protocol.text_to_send(known, request, today))
 }
 
 fn handle_datagram(socket: net.Socket, datagram: Datagram) {
@@ -71,15 +55,7 @@ fn handle_datagram(socket: net.Socket, datagram: Datagram) {
   today = time.date(Clock.now())
 
   // Under overload a lookup is dropped, as the network might have dropped it.
-  response = tasks.limit_waits(lookup_timeout, () => {
-    if protocol.is_vague(known.value, datagram.bytes) {
-      semaphore.with_permit(VaguePlaces, timeout: 0s, () => {
-        semaphore.with_permit(VagueTurns, () => look_up(known.value, datagram.bytes, today))
-      })
-    } else {
-      look_up(known.value, datagram.bytes, today)
-    }
-  }) catch stop {
+  response = overload.look_up_or_drop(known.value, datagram.bytes, today) catch stop {
     return Log.line("dropped a request: {stop}")
   }
 
@@ -132,8 +108,8 @@ fn main() -> u8 {
   port = LocalPort.of_socket(socket) else panic("a socket that listens has a port")
   Console.line("listening on {address.line_with_port(port)}")
   with LatestCatalog = Latest { known },
-      VaguePlaces = Semaphore.new(max_vague_requests),
-      VagueTurns = Semaphore.new(max_vague_lookups) {
+      VaguePlaces = overload.new_places(),
+      VagueTurns = overload.new_turns() {
     was_told_to_stop = tasks.cancel_when(
       () => serve(socket),
       () => tasks.cancel_when(

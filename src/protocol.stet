@@ -13,10 +13,7 @@ import ./lookup { Citation, CitedIssn }
 import ./names { Issn }
 import ./reply { AnswerJson, Reply, answer_json }
 
-const max_citations = 50
-
-// This lets each citation give only the year of a weekly, and takes a few milliseconds.
-const max_ordinary_breadth = 100 * max_citations
+pub const max_citations = 50
 
 // A sender's address can be forged, so large replies to small requests could flood someone else.
 // This is the ratio that QUIC allows for an address that it hasn't checked.
@@ -28,7 +25,7 @@ type RequestId = Text where it.size <= 100
 data Envelope is Json { id: json.RawJson?, citations: json.RawJson }
 
 // Citations are decoded one at a time, so that a bad one doesn't spoil the others.
-data Request is Json { id: RequestId?, institution: Text, citations: List<json.RawJson> }
+pub data Request is Json { id: RequestId?, institution: Text, citations: List<json.RawJson> }
 data CitationJson is Json { journal: Text, issn: json.RawJson?, details: format.Flat<Details> }
 
 // Returns none if the datagram isn't a request, or is too short even to be asked for padding.
@@ -60,21 +57,6 @@ pub fn text_to_send(known: Catalog, datagram: [u8], today: Date) -> Text? {
   pad_to = text.size.ceil_div(max_amplification)
   refusal = json.encode(Reply { id: reply.id, error: :needs_padding, pad_to })
   if refusal.size <= allowance { refusal } else { none }
-}
-
-// Returns whether a request's citations could mean so many issues that it may be slow to answer.
-pub fn is_vague(known: Catalog, datagram: [u8]) -> Bool {
-  request = json.decode<Request>(datagram) catch _ { return false }
-  if request.citations.size > max_citations { return false }
-
-  var breadth = 0
-  for raw in request.citations {
-    citation = read_citation(raw) catch _ { continue }
-    breadth += lookup.breadth(known, citation)
-    if breadth > max_ordinary_breadth { return true }
-  }
-
-  false
 }
 
 // Returns none unless the datagram is a JSON object with citations. No reply is one of those, so
@@ -150,7 +132,7 @@ fn answer_citation(
   answer_json(lookup.answer(known, asker, citation, today))
 }
 
-fn read_citation(raw: json.RawJson) -> Citation {
+pub fn read_citation(raw: json.RawJson) -> Citation {
   cited = json.decode_strict<CitationJson>(raw.text(), ignores_unknown_names: true)
   Citation { journal: cited.journal, issn: read_issn(cited.issn), details: cited.details.value }
 }

@@ -1,7 +1,5 @@
 import ./catalog_file
-import ./sample_catalogs {
-  catalog_of, catalog_of_run, demo, holding_of, journal_of, source_of, yearly_covers,
-}
+import ./sample_catalogs { catalog_of, catalog_of_run, demo, holding_of, journal_of, source_of }
 import ./sample_messages {
   answer_in, available, citation_of, embargoed, invalid, needs, not_held, reply_with, request_for,
   unknown_issue, unknown_journal,
@@ -424,25 +422,4 @@ test "a link is kept if it fits to the byte, and one that doesn't fit crowds out
     available(url: if has_long { long } else { "" }),
     available(url: if has_short { short } else { "" }),
   ])
-}
-
-// Vague requests.
-
-test "a request is vague if its citations could mean over 5,000 issues in all" {
-  known = catalog_file.parse(catalog_of_run(yearly_covers(101)))
-  century = List.filled(49, citation_of("J", `"date":"1800/1899"`))
-  expect not is_vague(known, request_for(century + [century[0]]))
-  expect is_vague(known, request_for(century + [citation_of("J")]))
-}
-
-test "a malformed citation doesn't hide the vague ones after it" {
-  known = catalog_file.parse(catalog_of_run(yearly_covers(200)))
-  expect is_vague(known, request_for([`{}`] + List.filled(49, citation_of("J"))))
-}
-
-test "a shared title is as vague as the journal that its issn picks" {
-  twins = [journal_of("J", [], ["1111-1119"]), journal_of("J", yearly_covers(101), ["2222-2227"])]
-  known = catalog_file.parse(catalog_of([source_of([holding_of("2222-2227")])], twins))
-  expect is_vague(known, request_for(List.filled(50, citation_of("J", `"issn":"2222-2227"`))))
-  expect not is_vague(known, request_for(List.filled(50, citation_of("J", `"issn":"1111-1119"`))))
 }
