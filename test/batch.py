@@ -8,26 +8,17 @@ import signal
 import sys
 import time
 
-from harness import receive, running_server, send, write_catalog
-from kbart import COLUMNS
+from harness import await_reload, receive, running_server, send
+from inputs import annuals, write_catalog, write_kbart
 
 JOURNALS = int(sys.argv[1]) if len(sys.argv) > 1 else 30_000
-
-
-def write_slow_catalog(source):
-    issues = [{"date": 1900 + year, "volume": year} for year in range(100)]
-    journals = [{"titles": [f"Journal {n}"], "issues": issues} for n in range(JOURNALS)]
-    sources = [{"name": name, "kbart": f"{name}.txt"} for name in ["Vendor", "Other"]]
-    write_catalog(journals, sources, held=[source])
+SOURCES = [{"name": name, "kbart": f"{name}.txt"} for name in ["Vendor", "Other"]]
 
 
 def replace_file(source, version):
     """Returns the answer that the new file gives."""
     link = f"https://v.example/{version}"
-    with open("new.txt", "w") as file:
-        print(*COLUMNS, sep="\t", file=file)
-        print("Journal 0", *[""] * 10, link, sep="\t", file=file)
-    os.rename("new.txt", f"kbart/{source}.txt")
+    write_kbart(f"{source}.txt", [["Journal 0", *[""] * 10, link]])
     return {"status": "available", "source": source, "url": link}
 
 
@@ -36,12 +27,11 @@ def answer():
 
 
 def new_catalog_is_served_during_a_batch():
-    os.makedirs("kbart", exist_ok=True)
     replace_file("Vendor", 0)
     newest = replace_file("Other", 0)
-    write_slow_catalog("Other")
+    write_catalog(annuals(JOURNALS), SOURCES, held=["Other"])
     os.rename("catalog.json", "next.json")
-    write_slow_catalog("Vendor")
+    write_catalog(annuals(JOURNALS), SOURCES, held=["Vendor"])
     with open("log", "w") as log, running_server(arguments=["--kbart", "kbart"], stderr=log) as server:
         os.rename("next.json", "catalog.json")
         server.send_signal(signal.SIGHUP)
@@ -52,11 +42,7 @@ def new_catalog_is_served_during_a_batch():
             newest = replace_file("Other", version)
             time.sleep(2)
 
-        deadline = time.monotonic() + 120
-        while answer() != newest:
-            assert time.monotonic() < deadline, "the last file wasn't taken up"
-            time.sleep(0.05)
-
+        await_reload(lambda: answer() == newest, seconds=120)
         with open("log") as logged:
             assert {line for line in logged if not line.startswith("loaded ")} == {"reload: done\n"}
 

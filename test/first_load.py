@@ -4,7 +4,8 @@ import select
 import signal
 import time
 
-from harness import journals_in_use, running_server, start_server, write_journals
+from harness import await_reload, journals_in_use, running_server, start_server
+from inputs import write_journals
 
 
 def replace_and_signal(server, count):
@@ -13,10 +14,7 @@ def replace_and_signal(server, count):
 
 
 def expect_to_serve(count):
-    deadline = time.monotonic() + 30
-    while journals_in_use() != count:
-        assert time.monotonic() < deadline, "the newest catalog wasn't taken up"
-        time.sleep(0.05)
+    await_reload(lambda: journals_in_use() == count, seconds=30)
 
 
 def wait_until_loading(server):

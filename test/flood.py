@@ -7,7 +7,8 @@ import subprocess
 import time
 
 from harness import MAX_CITATIONS, MAX_DATAGRAM
-from harness import connect, receive, request_for, running_server, send, write_catalog
+from harness import connect, receive, request_for, running_server, send
+from inputs import run_of, write_catalog
 
 LOOKUP_SECONDS = 10
 NEEDS_ISSUE = {"status": "needs_detail", "detail": "issue"}
@@ -15,11 +16,7 @@ NEEDS_ISSUE = {"status": "needs_detail", "detail": "issue"}
 
 def write_weekly():
     """It has run for 200 years, and each of its sources lacks every number 7."""
-    issues = [
-        {"date": f"{1820 + volume}-{1 + issue * 12 // 52:02}", "volume": volume + 1, "issue": issue + 1}
-        for volume in range(200)
-        for issue in range(52)
-    ]
+    issues = run_of(1820, volumes=200, per_volume=52)
     held = {"journal": "Weekly", "missing": [{"volume": volume + 1, "issue": 7} for volume in range(200)]}
     write_catalog([{"titles": ["Weekly"], "issues": issues}], [{"name": n, "holdings": [held]} for n in "ABC"])
 

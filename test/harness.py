@@ -5,17 +5,10 @@ import os
 import select
 import socket
 import subprocess
+import time
 
 MAX_CITATIONS = 50
 MAX_DATAGRAM = 65_507
-
-
-def write_catalog(journals, sources, held=None):
-    """Its one institution has the sources that `held` names, or else all of them."""
-    institutions = [{"name": "U", "sources": held or [source["name"] for source in sources]}]
-    with open("new.json", "w") as file:
-        file.write(json.dumps({"journals": journals, "sources": sources, "institutions": institutions}))
-    os.rename("new.json", "catalog.json")
 
 
 def next_line(pipe, seconds):
@@ -25,6 +18,11 @@ def next_line(pipe, seconds):
 
 def address():
     return f"127.0.0.1:{os.environ['PORT']}"
+
+
+def run_check():
+    command = [os.environ["PROGRAM"], "--check", "--catalog", "catalog.json", "--kbart", "kbart"]
+    return subprocess.run(command, capture_output=True, text=True, timeout=60)
 
 
 def start_server(arguments=(), **options):
@@ -67,12 +65,19 @@ def receive(client):
         return json.loads(client.recv(MAX_DATAGRAM))
 
 
-def write_journals(count, held="Journal 0"):
-    """The source's name says which catalog an answer came from."""
-    issues = [{"date": 1900 + year, "volume": year} for year in range(100)]
-    journals = [{"titles": [f"Journal {n}"], "issues": issues} for n in range(count)]
-    write_catalog(journals, [{"name": f"{count}", "holdings": [{"journal": held}]}])
-
-
 def journals_in_use():
+    """Returns the count that inputs.write_journals was given for the catalog that's being served."""
     return int(receive(send([{"journal": "Journal 0"}]))["answers"][0]["source"])
+
+
+def await_reload(is_served, seconds):
+    deadline = time.monotonic() + seconds
+    while not is_served():
+        assert time.monotonic() < deadline, f"the newest file wasn't taken up in {seconds} s"
+        time.sleep(0.05)
+
+
+def timed(step):
+    start = time.monotonic()
+    step()
+    print(f"{step.__name__}: {time.monotonic() - start:.3f} s")

@@ -7,29 +7,17 @@ import select
 import sys
 import time
 
-from harness import MAX_CITATIONS, MAX_DATAGRAM, receive, running_server, send, write_catalog
+from harness import MAX_CITATIONS, MAX_DATAGRAM, receive, running_server, send, timed
+from inputs import journals_of, run_of, write_catalog
 
 JOURNALS = int(sys.argv[1]) if len(sys.argv) > 1 else 2000
 SOURCES = [f"Source {number} ".ljust(100, "x") for number in range(20)]
 
 
-def issues(first_year, volumes, per_volume):
-    return [
-        {
-            "date": f"{first_year + volume}-{1 + issue * 12 // per_volume:02}",
-            "volume": volume + 1,
-            "issue": issue + 1,
-        }
-        for volume in range(volumes)
-        for issue in range(per_volume)
-    ]
-
-
 def write_large_catalog():
     """Each ordinary journal has one source. All sources have the Weekly, with the same gaps."""
-    quarterly = issues(1990, 25, 4)
-    journals = [{"titles": [f"Journal {n}"], "issues": quarterly} for n in range(JOURNALS)]
-    journals.append({"titles": ["Weekly"], "issues": issues(1820, 200, 52)})
+    journals = journals_of(JOURNALS, run_of(1990, volumes=25, per_volume=4))
+    journals.append({"titles": ["Weekly"], "issues": run_of(1820, volumes=200, per_volume=52)})
     missing = [{"volume": volume, "issue": 7} for volume in range(10, 200, 10)]
     weekly = {"journal": "Weekly", "missing": missing, "embargo": "P365D"}
     held = [{"journal": f"Journal {n}"} for n in range(JOURNALS)]
@@ -65,12 +53,6 @@ def ordinary_request_passes_slow_ones():
     timed(largest_datagram)
     answered, _, _ = select.select(slow, [], [], 0)
     assert len(answered) < len(slow) / 2, "it waited its turn behind the slow requests"
-
-
-def timed(step):
-    start = time.monotonic()
-    step()
-    print(f"{step.__name__}: {time.monotonic() - start:.3f} s")
 
 
 def main():

@@ -2,7 +2,8 @@
 """Checks that every answer gets through a real socket, however long the links are."""
 import json
 
-from harness import MAX_CITATIONS, MAX_DATAGRAM, receive, running_server, send, write_catalog
+from harness import MAX_CITATIONS, MAX_DATAGRAM, receive, running_server, send
+from inputs import write_catalog
 
 BARE = {"status": "available", "source": "S"}
 ROOM = MAX_DATAGRAM - len(json.dumps({"answers": [BARE] * MAX_CITATIONS}, separators=",:"))

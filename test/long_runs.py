@@ -3,7 +3,8 @@
 import datetime
 import itertools
 
-from harness import receive, running_server, send, write_catalog
+from harness import receive, running_server, send
+from inputs import write_catalog
 
 SECONDS_TO_START = 10
 FIRST_DAY = datetime.date(1900, 1, 1)

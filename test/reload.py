@@ -4,7 +4,8 @@ import os
 import signal
 import subprocess
 
-from harness import journals_in_use, next_line, running_server, write_journals
+from harness import journals_in_use, next_line, running_server
+from inputs import write_journals
 
 
 def reload_with(count):

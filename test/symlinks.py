@@ -1,19 +1,15 @@
 #!/usr/bin/env python3
 """Checks that the built program follows a symbolic link only inside the KBART folder."""
 import os
-import subprocess
 
-from harness import write_catalog
-from kbart import COLUMNS
+from harness import run_check
+from inputs import REQUIRED_COLUMNS, write_catalog, write_kbart
 
 
 def check_through_link(target):
-    with open(f"kbart/{target}", "w") as file:
-        print(*COLUMNS[:11], sep="\t", file=file)
-        print("", "1234-5679", *[""] * 9, sep="\t", file=file)
+    write_kbart(target, [["", "1234-5679", *[""] * 9]], REQUIRED_COLUMNS)
     os.symlink(target, "kbart/v.txt")
-    command = [os.environ["PROGRAM"], "--check", "--catalog", "catalog.json", "--kbart", "kbart"]
-    ended = subprocess.run(command, capture_output=True, text=True, timeout=60)
+    ended = run_check()
     os.remove("kbart/v.txt")
     return ended
 
@@ -29,7 +25,6 @@ def link_out_of_the_folder_is_refused():
 
 
 if __name__ == "__main__":
-    os.makedirs("kbart", exist_ok=True)
     write_catalog([{"titles": ["Pond Life"], "issns": ["1234-5679"]}], [{"name": "Vendor", "kbart": "v.txt"}])
     link_inside_the_folder_is_followed()
     link_out_of_the_folder_is_refused()
